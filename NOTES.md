@@ -1,0 +1,22 @@
+# Notes
+
+## Open questions about the spec
+- **What is unrecorded time?** A move holds until the tube's next record. So time is unrecorded only
+  from collection to the first move, and from an `untracked` event to the next move.
+- **Does a frozen tube thaw in unrecorded time?** Here it does, once, even if it's next seen frozen.
+  The time counts at the worst condition, so the thaw count takes the worst case too.
+- **What if a test has no limit for a condition?** Then the lab hasn't validated it, and any time in
+  that condition rules the test out. "The worst listed condition" is the test's shortest limit.
+- **What do bench hours restrict?** Starting a run, and chilling a tube. Life is used at all hours,
+  and recorded events may have any time.
+- **What if chilling helps one of a tube's tests and harms another?** A test that would make its run
+  without chilling is never given up. The chilling waits until it's safe for that test.
+
+## Rules that must always hold
+1. No tube is assigned to a run that starts after it expires, or that takes it past its thaw limit.
+2. A smaller tube starts with all its parent's exposure and its exact count of thaws.
+3. Chilling never restores life already used, and nor does anything else.
+4. Unrecorded time counts at the test's worst listed condition.
+5. Every moment since collection is counted once, and shares of life add up without rounding.
+6. If I chill a tube when I'm told to, it makes every run that it was assigned to.
+7. I'm never told to chill a tube, or to run it, while the bench is closed.
