@@ -1,0 +1,110 @@
+// What a tube has been through: its time in each place, and its thaws.
+
+import ./conditions { Condition, Place }
+
+// All the time that a tube has spent in one place.
+pub data Exposure { place: Place, time: Duration } where time >= 0s
+
+// A history is a plain value, so a portion inherits one by taking a copy.
+pub type History {
+  pub readonly collected: Moment,
+  pub readonly as_of: Moment,
+  pub readonly place: Place = :unrecorded,
+  pub readonly exposures: List<Exposure> = [],
+  pub readonly thaws: Int = 0,
+  // Whether the tube went from frozen to unrecorded and hasn't been seen since. That was counted as
+  // a thaw, so a recorded thaw that ends the gap is the same one.
+  is_presumed_thawed: Bool = false,
+}
+  // Every moment since collection is counted once.
+  claim @exposures.sum(exposure => exposure.time.micros()) == @as_of.micros() - @collected.micros()
+
+pub table Contradiction | message: Str {
+  out_of_order          | "this is earlier than the tube's last record"
+  freeze_not_frozen     | "a freeze has to go to a frozen condition"
+  thaw_to_frozen        | "a thaw can't go to a frozen condition"
+  thaw_without_freezing | "the tube isn't frozen, so a freeze is missing from its history"
+}
+
+// The history of a tube that has just been collected. Its place is unrecorded until it's moved.
+pub fn History.new(collected: Moment) -> History {
+  claim result.collected == collected and result.as_of == collected
+  claim result.place is :unrecorded and result.thaws == 0
+
+  History { collected, as_of: collected }
+}
+
+// The time spent in a place, in microseconds.
+pub spec fn History.micros_in(self, place: Place) -> Int {
+  @exposures.sum(exposure => if exposure.place == place { exposure.time.micros() } else { 0 })
+}
+
+// Returns the history at a later time, with the tube left where it is.
+pub fn History.until(self, at: Moment) -> History {
+  claim fails == (at < @as_of)
+  claim if succeeds {
+    result.as_of == at
+      and result.collected == @collected
+      and result.place == @place
+      and result.thaws == @thaws
+  }
+
+  claim if succeeds {
+    every place: Place {
+      result.micros_in(place)
+        == @micros_in(place) + if place == @place { (at - @as_of).micros() } else { 0 }
+    }
+  }
+
+  if at < @as_of { fail Contradiction.out_of_order }
+  History { ..self, as_of: at, exposures: with_more(@exposures, @place, at - @as_of) }
+}
+
+fn with_more(take exposures: List<Exposure>, place: Place, time: Duration) -> List<Exposure> {
+  require time >= 0s
+
+  if exposures.find_where(exposure => exposure.place == place) is some(at) {
+    exposures[at] = Exposure { place, time: exposures[at].time + time }
+  } else {
+    exposures.push(Exposure { place, time })
+  }
+
+  exposures
+}
+
+// Returns the history after a move. Going from frozen to anything else is a thaw, whatever the
+// record calls it.
+pub fn History.moved(self, at: Moment, to: Place) -> History {
+  claim fails == (at < @as_of)
+  claim if succeeds {
+    result.place == to and result.as_of == at and result.exposures == @until(at).exposures
+  }
+
+  claim if succeeds {
+    result.thaws == @thaws + if @place.is_frozen() and not to.is_frozen() { 1 } else { 0 }
+  }
+
+  is_thaw = @place.is_frozen() and not to.is_frozen()
+  History {
+    ..@until(at),
+    place: to,
+    thaws: if is_thaw { @thaws + 1 } else { @thaws },
+    is_presumed_thawed: to is :unrecorded and (is_thaw or @is_presumed_thawed),
+  }
+}
+
+// A move that's recorded as a freeze.
+pub fn History.frozen(self, at: Moment, to: Condition) -> History {
+  if to.kind is not :frozen { fail Contradiction.freeze_not_frozen }
+  @moved(at, :kept(to))
+}
+
+// A move that's recorded as a thaw. After a gap, it shows that the tube had been frozen.
+pub fn History.thawed(self, at: Moment, to: Condition) -> History {
+  if to.kind is :frozen { fail Contradiction.thaw_to_frozen }
+  if @place is :kept(_) and not @place.is_frozen() { fail Contradiction.thaw_without_freezing }
+
+  after = @moved(at, :kept(to))
+  was_frozen_unseen = @place is :unrecorded and not @is_presumed_thawed
+  if was_frozen_unseen { History { ..after, thaws: after.thaws + 1 } } else { after }
+}
