@@ -55,22 +55,39 @@ pub fn Limits.allows(self, place: Place) -> Bool {
   place is not :kept(condition) or @rates.any(rate => rate.limit.condition == condition)
 }
 
+// What a microsecond in this place costs. Its claims give its meaning in the lab's own terms.
+pub spec fn Limits.price(self, place: Place) -> Int {
+  opaque
+
+  claim result > 0
+
+  // In a listed condition, a whole life goes in exactly the listed time. In any other, it goes at
+  // once.
+  claim if place is :kept(condition) {
+    if @rates.first_where(rate => rate.limit.condition == condition) is some(rate) {
+      result * rate.limit.lasts.micros() == @whole.value()
+    } else {
+      result > @whole.value()
+    }
+  }
+
+  // In unrecorded time, it goes in exactly the shortest listed time.
+  claim if place is :unrecorded {
+    (every rate in @rates { result * rate.limit.lasts.micros() >= @whole.value() })
+      and any rate in @rates { result * rate.limit.lasts.micros() == @whole.value() }
+  }
+
+  found = match place {
+    :kept(condition) => @rates.first_where(rate => rate.limit.condition == condition)
+    :unrecorded => @rates.min_by(rate => rate.limit.lasts)
+  }
+
+  if found is some(rate) { rate.units.value() } else { @whole.value() + 1 }
+}
+
 // The units that a microsecond in this place costs.
 pub fn Limits.rate(self, place: Place) -> Integer {
-  claim result.value() > 0
-  claim match place {
-    // The whole life goes in exactly the listed time. With no limit, it goes at once.
-    :kept(condition) => if @listed().first_where(limit => limit.condition == condition)
-        is some(limit) {
-      result.value() * limit.lasts.micros() == @whole.value()
-    } else {
-      result.value() > @whole.value()
-    }
-    // The whole life goes in exactly the shortest listed time.
-    :unrecorded => (every limit in @listed() {
-      result.value() * limit.lasts.micros() >= @whole.value()
-    }) and any limit in @listed() { result.value() * limit.lasts.micros() == @whole.value() }
-  }
+  claim result.value() == @price(place)
 
   found = match place {
     :kept(condition) => @rates.first_where(rate => rate.limit.condition == condition)
@@ -81,7 +98,7 @@ pub fn Limits.rate(self, place: Place) -> Integer {
 }
 
 spec fn Limits.cost_of(self, exposure: Exposure) -> Int {
-  @rate(exposure.place).value() * exposure.time.micros()
+  @price(exposure.place) * exposure.time.micros()
 }
 
 pub spec fn Limits.cost(self, history: History) -> Int {
@@ -128,7 +145,7 @@ pub proof fn time_uses_life(limits: Limits, history: History, at: Moment) {
   require at >= history.as_of
 
   claim limits.cost(history.until(at))
-    == limits.cost(history) + limits.rate(history.place).value() * (at - history.as_of).micros()
+    == limits.cost(history) + limits.price(history.place) * (at - history.as_of).micros()
 
   before = history.exposures
   after = history.until(at).exposures

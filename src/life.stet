@@ -1,0 +1,116 @@
+// Projects when a tube's life for one test runs out.
+
+import big { Integer }
+import ./conditions { Place }
+import ./history { History }
+import ./limits { Limits, time_uses_life }
+
+// The life that's left in a tube that hasn't expired.
+pub type Life {
+  pub readonly limits: read Limits,
+  pub readonly history: read History,
+  left: Integer,
+}
+  claim @left.value() == @limits.whole.value() - @limits.cost(@history) and @left.value() >= 0
+
+// Returns none if the tube has expired. One that has used exactly its whole life still has this
+// moment.
+pub fn Life.of(limits: Limits, history: History) -> Life? {
+  claim (result is none) == (limits.cost(history) > limits.whole.value())
+  claim if result is some(life) { life.limits == limits and life.history == history }
+
+  left = limits.whole.sub(limits.used(history))
+  if left.sign() < 0 { none } else { Life { limits, history, left } }
+}
+
+// Whether a tube is within its life at `at`, if it stays where it is until then.
+pub spec fn lasts_until(limits: Limits, history: History, at: Moment) -> Bool {
+  limits.cost(history) + limits.price(history.place) * (at.micros() - history.as_of.micros())
+    <= limits.whole.value()
+}
+
+// The same, if it's moved at `moved`, which may be later than `at`.
+pub spec fn lasts_if_moved(
+  limits: Limits,
+  history: History,
+  moved: Moment,
+  to: Place,
+  at: Moment,
+) -> Bool {
+  if at <= moved { return lasts_until(limits, history, at) }
+
+  limits.cost(history)
+      + limits.price(history.place) * (moved.micros() - history.as_of.micros())
+      + limits.price(to) * (at.micros() - moved.micros())
+    <= limits.whole.value()
+}
+
+// The last moment at which the tube is within its life, if it stays where it is.
+pub fn Life.expiry(self) -> Moment {
+  claim result >= @history.as_of
+  claim every at: Moment { (at <= result) == lasts_until(@limits, @history, at) }
+
+  @history.as_of + time_to_spend(@left, @limits.rate(@history.place))
+}
+
+// The last moment at which the tube is within its life, if it's moved at `moved`.
+pub fn Life.expiry_if_moved(self, moved: Moment, to: Place) -> Moment {
+  require moved >= @history.as_of
+
+  claim every at: Moment {
+    (at <= result) == lasts_if_moved(@limits, @history, moved, to, at)
+  }
+
+  left = @left_after(@history.place, moved - @history.as_of)
+  if left.sign() < 0 { @expiry() } else { moved + time_to_spend(left, @limits.rate(to)) }
+}
+
+// The units that are left after more time in a place, which are negative if it's too long.
+fn Life.left_after(self, place: Place, time: Duration) -> Integer {
+  claim result.value() == @left.value() - @limits.price(place) * time.micros()
+
+  @left.sub(@limits.rate(place).mul_int(time.micros()))
+}
+
+// The longest time that `units` pay for, at `rate` for each microsecond.
+fn time_to_spend(units: Integer, rate: Integer) -> Duration {
+  proved require units.value() >= 0 and rate.value() > 0
+
+  claim result >= 0s
+  claim every micros: Int {
+    (micros <= result.micros()) == (rate.value() * micros <= units.value())
+  }
+
+  division = units.div_rem_floor(rate) else panic("a rate is positive")
+  micros = division.quotient.to_int() else panic("no tube outlasts its longest limit")
+  Duration.checked_from_micros(micros) else panic("no tube outlasts its longest limit")
+}
+
+// What's projected is what the history will say, once the move and the time are recorded.
+pub fn projection_comes_true(
+  limits: Limits,
+  history: History,
+  moved: Moment,
+  to: Place,
+  at: Moment,
+) -> ProofOnly<Bool> {
+  require history.as_of <= moved <= at
+
+  claim succeeds and result
+
+  after_move = history.moved(moved, to)
+  later = after_move.until(at)
+  proof time_uses_life(limits, history, moved)
+  proof time_uses_life(limits, after_move, at)
+  prove limits.cost(after_move) == limits.cost(history.until(moved))
+  prove (moved - history.as_of).micros() == moved.micros() - history.as_of.micros()
+  prove (at - moved).micros() == at.micros() - moved.micros()
+  prove limits.cost(after_move)
+    == limits.cost(history)
+      + limits.price(history.place) * (moved.micros() - history.as_of.micros())
+  prove limits.cost(later)
+    == limits.cost(after_move) + limits.price(to) * (at.micros() - moved.micros())
+  proof_only(
+    lasts_if_moved(limits, history, moved, to, at) == (limits.cost(later) <= limits.whole.value())
+  )
+}
