@@ -19,7 +19,7 @@ pub type History {
   // Every moment since collection is counted once.
   claim @exposures.sum(exposure => exposure.time.micros()) == @as_of.micros() - @collected.micros()
 
-pub table Contradiction | message: Str {
+pub table Contradiction | message: Literal {
   out_of_order          | "this is earlier than the tube's last record"
   freeze_not_frozen     | "a freeze has to go to a frozen condition"
   thaw_to_frozen        | "a thaw can't go to a frozen condition"

@@ -24,7 +24,7 @@ pub type Limits {
     rate.units.value() * rate.limit.lasts.micros() == @whole.value()
   }
 
-pub table BadLimits | message: Str {
+pub table BadLimits | message: Literal {
   empty             | "needs a limit for at least one condition"
   repeated          | "has two limits for one condition"
 }
