@@ -1,0 +1,109 @@
+// The lab's tubes, and the events that change them.
+
+import ./conditions { Condition, Name, Place }
+import ./history { History }
+import ./lab { Assay }
+
+pub data Tube {
+  id: Name,
+  // The tube that it was divided from.
+  parent: Name?,
+  // The tests that it's wanted for.
+  assays: List<Frozen<Assay>>,
+  history: History,
+  is_discarded: Bool = false,
+}
+
+// A discarded tube stays here, so that its id can't be given to a fresh one.
+pub type Rack { pub readonly tubes: Map<Name, Tube> = Map() }
+
+pub type Move = move(Place) | freeze(Condition) | thaw(Condition)
+
+pub table Refusal | message: Literal {
+  id_in_use       | "another tube has this id"
+  unknown_tube    | "no tube with this id has been collected or divided off by then"
+  discarded       | "the tube has been discarded"
+  divided_frozen  | "a frozen tube can't be divided, so a thaw is missing from its history"
+}
+
+pub fn Rack.new() -> Rack { Rack {} }
+
+pub fn Rack.collect(edit self, id: Name, at: Moment, take assays: List<Frozen<Assay>>) {
+  // A tube's history can't be wiped by collecting it again.
+  claim fails == (old @tubes).has(id)
+  claim if fails { identical(self, old self) }
+
+  if @tubes.has(id) { fail Refusal.id_in_use }
+  @tubes[id] = Tube { id, parent: none, assays, history: History(at) }
+}
+
+pub fn Rack.move(edit self, id: Name, at: Moment, move: Move) {
+  // Moving one tube leaves its parent and its portions as they were.
+  claim every other: Name {
+    other == id or identical(@tubes.get(other), (old @tubes).get(other))
+  }
+
+  claim if fails { identical(self, old self) }
+
+  before = @in_use(id).history
+  after = match move {
+    :move(place) => before.moved(at, place)
+    :freeze(condition) => before.frozen(at, condition)
+    :thaw(condition) => before.thawed(at, condition)
+  }
+
+  @set_history(id, after)
+}
+
+// Divides a portion off a tube. It starts where its parent is, and the parent stays in use. With no
+// tests of its own, it's wanted for its parent's.
+pub fn Rack.divide(
+  edit self,
+  parent: Name,
+  at: Moment,
+  portion: Name,
+  take assays: List<Frozen<Assay>>? = none,
+) {
+  claim if succeeds {
+    inherited = (old @tubes)[parent].history.until(at)
+    @tubes[portion].history == inherited and @tubes[parent].history == inherited
+  }
+
+  claim if succeeds {
+    @tubes[portion].history.thaws == (old @tubes)[parent].history.thaws
+  }
+
+  claim if succeeds { not (old @tubes).has(portion) }
+  claim if fails { identical(self, old self) }
+  claim if (old @tubes).get(parent) is some(tube) and not (old @tubes).has(portion) {
+    succeeds
+      == (not tube.is_discarded and not tube.history.place.is_frozen() and at >= tube.history.as_of)
+  }
+
+  source = @in_use(parent)
+  if @tubes.has(portion) { fail Refusal.id_in_use }
+  if source.history.place.is_frozen() { fail Refusal.divided_frozen }
+
+  history = source.history.until(at)
+  @tubes[portion] = Tube { id: portion, parent, assays: assays else source.assays, history }
+  @set_history(parent, history)
+}
+
+// Records that a tube was used up or thrown away.
+pub fn Rack.discard(edit self, id: Name, at: Moment) {
+  claim if fails { identical(self, old self) }
+
+  tube = @in_use(id)
+  @tubes[id] = Tube { ..tube, history: tube.history.until(at), is_discarded: true }
+}
+
+fn Rack.in_use(self, id: Name) -> read Tube {
+  tube = @tubes.get(id) else fail Refusal.unknown_tube
+  if tube.is_discarded { fail Refusal.discarded }
+  tube
+}
+
+fn Rack.set_history(edit self, id: Name, take history: History) {
+  edit tube = @tubes.get(id) else panic("the tube was just found")
+  tube.history = history
+}
