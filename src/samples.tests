@@ -1,6 +1,10 @@
 // Values that several modules' tests use.
-import time
-import ./conditions { Condition, Place }
+import time { TimeOfDay }
+import zone { Zone }
+import ./conditions { Condition, Name, Place }
+import ./hours { Hours, Shift }
+import ./lab { Assay, Lab, Run }
+import ./limits { Limit, Limits }
 
 pub const bench = Condition { name: "bench", kind: :ambient }
 pub const fridge = Condition { name: "fridge", kind: :chilled }
@@ -21,4 +25,22 @@ pub fn Spot.place(self) -> Place {
     :in_freezer => :kept(freezer)
     :nowhere => :unrecorded
   }
+}
+
+pub fn assay(name: Name, limits: [(Condition, Duration)], max_thaws: Size = 1) -> Frozen<Assay> {
+  listed = limits.map(((condition, lasts)) => Limit { condition, lasts })
+  Frozen.of(Assay { name, limits: Limits(listed) catch _ { panic("bad limits") }, max_thaws })
+}
+
+pub fn run(id: Name, after: Duration, test_name: Name) -> Run {
+  Run { id, start: monday(after), tests: [test_name] }
+}
+
+// A lab whose bench is open from 08:00 to 17:00 UTC on Mondays and Tuesdays.
+pub fn day_lab(assays: List<Frozen<Assay>>, runs: List<Run>) -> Lab {
+  opens = time.time_of_day(monday(8h))
+  closes = time.time_of_day(monday(17h))
+  shifts: List<Shift> = [Shift { day: 1, opens, closes }, Shift { day: 2, opens, closes }]
+  hours = Hours { zone: Zone.new_utc(), shifts, closed: Set() }
+  Lab { conditions: [bench, fridge, freezer], assays, hours, runs }
 }
