@@ -1,0 +1,111 @@
+// Says which run can still take a tube, for each of its tests.
+
+import ./conditions { Place }
+import ./history { History }
+import ./lab { Assay, Run }
+import ./life { Life, lasts_until }
+import ./limits { Share }
+import ./rack { Refusal, Tube }
+import ./schedule { Schedule, can_take }
+
+pub data Plan {
+  // The tube's history up to the schedule's `now`.
+  history: History,
+  // One for each of the tube's tests, in the same order.
+  findings: List<Finding>,
+}
+
+// The share is none if the tube has been in a condition that the test has no limit for.
+pub data Finding { assay: Frozen<Assay>, share: Share?, outlook: Outlook }
+
+pub type Outlook = usable(Projection) | expired | kept_unlisted(Place) | out_of_thaws
+
+pub data Projection {
+  expires: Moment,
+  // The last moment by then at which the bench is open, if there's one to come.
+  last_open: Moment?,
+  booking: Booking,
+}
+
+// What happens about the test's next run.
+pub type Booking = assigned(Run) | too_late(Run) | needs_extra_thaw(Run) | no_run
+
+// The run that the tube is assigned to for this test.
+pub fn Outlook.run(self) -> Run? {
+  if self is :usable(projection) and projection.booking is :assigned(run) { run } else { none }
+}
+
+// What must be true of any run that a tube is assigned to.
+pub spec fn is_safe(assay: Assay, history: History, run: Run) -> Bool {
+  lasts_until(assay.limits, history, run.start)
+    and history.thaws + (if history.place.is_frozen() { 1 } else { 0 }) <= assay.max_thaws
+}
+
+// Fails if the tube has been discarded, or has a record that's later than the schedule's `now`.
+pub fn for_tube(tube: Tube, schedule: Schedule) -> Plan {
+  claim fails == (tube.is_discarded or schedule.now < tube.history.as_of)
+  claim if succeeds { result.history == tube.history.until(schedule.now) }
+  claim if succeeds {
+    every finding in result.findings {
+      if finding.outlook.run() is some(run) {
+        is_safe(finding.assay, result.history, run)
+          and can_take(schedule.lab, schedule.now, run, finding.assay.name)
+      }
+    }
+  }
+
+  if tube.is_discarded { fail Refusal.discarded }
+
+  history = tube.history.until(schedule.now)
+  thaw_times = thaws_for_runs(tube.assays, history, schedule)
+  findings = tube.assays.map(assay => Finding {
+    assay,
+    share: assay.limits.share_used(history),
+    outlook: assess(assay, history, schedule, thaw_times),
+  })
+
+  Plan { history, findings }
+}
+
+fn assess(assay: Assay, history: History, schedule: Schedule, thaw_times: [Moment]) -> Outlook {
+  claim if result.run() is some(run) {
+    is_safe(assay, history, run) and can_take(schedule.lab, schedule.now, run, assay.name)
+  }
+
+  if assay.limits.unlisted_place(history) is some(place) { return :kept_unlisted(place) }
+  life = Life.of(assay.limits, history) else return :expired
+  if not has_thaws_for(assay, history, 0) { return :out_of_thaws }
+
+  expires = life.expiry()
+  booking: Booking = match schedule.next_run(assay.name) {
+    none => :no_run
+    some(run) if run.start > expires => :too_late(run)
+    some(run) if not has_thaws_for(assay, history, thaw_times.count(at => at < run.start)) =>
+      :needs_extra_thaw(run)
+    some(run) => :assigned(run)
+  }
+
+  :usable(Projection {
+    expires,
+    last_open: schedule.lab.hours.last_open(schedule.now, expires),
+    booking,
+  })
+}
+
+// A frozen tube has to be thawed for a run, on top of its thaws for any earlier runs.
+fn has_thaws_for(assay: Assay, history: History, earlier_runs: Size) -> Bool {
+  to_come = if history.place.is_frozen() { earlier_runs + 1 } else { 0 }
+  history.thaws <= assay.max_thaws - to_come
+}
+
+// The times at which a frozen tube is thawed for runs. It goes back to the freezer between them.
+fn thaws_for_runs(assays: [Frozen<Assay>], history: History, schedule: Schedule) -> List<Moment> {
+  if not history.place.is_frozen() { return [] }
+
+  var times = List<Moment>()
+  for assay in assays.sorted_by(assay => schedule.next_run(assay.name)?.start else schedule.now) {
+    if assess(assay, history, schedule, times).run() is some(run) { times.push_unique(run.start) }
+  }
+
+  times
+}

@@ -1,0 +1,76 @@
+import ./conditions { Condition }
+import ./lab { Lab }
+import ./samples { assay, bench, day_lab, freezer, fridge, monday, run }
+
+// A tube for all the lab's tests, collected at 09:00 on Monday and put straight in one condition.
+fn tube_in(condition: Condition, lab: Lab) -> Tube {
+  history = History(monday(9h)).moved(monday(9h), :kept(condition))
+  Tube { id: "A", parent: none, assays: lab.assays, history }
+}
+
+fn plan_at(now: Duration, tube: Tube, lab: Lab) -> Plan {
+  for_tube(tube, Schedule(lab, monday(now)))
+}
+
+fn bookings(plan: Plan) -> List<Booking?> {
+  plan.findings.map(finding => if finding.outlook is :usable(projection) {
+    some(projection.booking)
+  } else {
+    none
+  })
+}
+
+test "a run takes a tube at the moment that it expires, and not a microsecond later" {
+  on_time = run("on time", 13h, "glucose")
+  late = run("late", 13h + 1us, "iron")
+  lab = day_lab([assay("glucose", [(bench, 4h)]), assay("iron", [(bench, 4h)])], [on_time, late])
+  expect bookings(plan_at(10h, tube_in(bench, lab), lab)) == [:assigned(on_time), :too_late(late)]
+}
+
+test "a tube that runs out overnight has until the bench closes" {
+  lab = day_lab([assay("glucose", [(bench, 12h)])], [run("evening", 18h, "glucose")])
+  expect plan_at(10h, tube_in(bench, lab), lab).findings[0].outlook
+    == :usable(Projection { expires: monday(21h), last_open: monday(17h), booking: :no_run })
+}
+
+test "each test is judged by its own limits" {
+  lab = day_lab(
+    [
+      assay("short", [(bench, 1h), (freezer, 100h)]),
+      assay("no freezer", [(bench, 8h)]),
+      assay("no thaws", [(bench, 8h), (freezer, 100h)], max_thaws: 0),
+      assay("hardy", [(bench, 8h), (freezer, 100h)]),
+    ],
+    [],
+  )
+  var tube = tube_in(bench, lab)
+  tube.history = tube.history.frozen(monday(11h), freezer)
+
+  findings = plan_at(12h, tube, lab).findings
+  expect findings.map(finding => finding.share?.percent() else "none")
+    == ["201.0%", "none", "26.0%", "26.0%"]
+  expect findings[..3].map(finding => finding.outlook)
+    == [:expired, :kept_unlisted(:kept(freezer)), :out_of_thaws]
+  expect findings[3].outlook is :usable(_)
+}
+
+test "a frozen tube is thawed once for each time that a run takes it" {
+  runs: List<Run> = [run("a", 14h, "a"), run("b", 12h, "b"), run("c", 12h, "c"), run("d", 15h, "d")]
+  limits = [(freezer, 100h)]
+  lab = day_lab(
+    [assay("a", limits), assay("b", limits), assay("c", limits), assay("d", limits, max_thaws: 2)],
+    runs,
+  )
+  expect bookings(plan_at(10h, tube_in(freezer, lab), lab))
+    == [:needs_extra_thaw(runs[0]), :assigned(runs[1]), :assigned(runs[2]), :assigned(runs[3])]
+}
+
+test "there's no plan for a discarded tube, or for a time before its last record" {
+  lab = day_lab([], [])
+  expect plan_at(
+    10h,
+    Tube { ..tube_in(fridge, lab), is_discarded: true },
+    lab,
+  ) fails Refusal.discarded
+  expect plan_at(8h, tube_in(fridge, lab), lab) fails :out_of_order
+}
