@@ -19,4 +19,4 @@
 4. Unrecorded time counts at the test's worst listed condition.
 5. Every moment since collection is counted once, and shares of life add up without rounding.
 6. If I chill a tube when I'm told to, it makes every run that it was assigned to.
-7. I'm never told to chill a tube, or to run it, while the bench is closed.
+7. A deadline for chilling, and the start of an assigned run, are always within bench hours.

@@ -65,6 +65,60 @@ pub fn Life.expiry_if_moved(self, moved: Moment, to: Place) -> Moment {
   if left.sign() < 0 { @expiry() } else { moved + time_to_spend(left, @limits.rate(to)) }
 }
 
+// The last moment at which the tube is sure to be within its life, if it's moved at some time from
+// `earliest` to `latest`.
+pub fn Life.expiry_if_moved_between(self, earliest: Moment, latest: Moment, to: Place) -> Moment {
+  require @history.as_of <= earliest <= latest
+
+  claim every at: Moment {
+    every moved: Moment {
+      if at <= result and earliest <= moved <= latest {
+        lasts_if_moved(@limits, @history, moved, to, at)
+      }
+    }
+  } by {
+    worst_move_is_at_an_end(@limits, @history, earliest, moved, latest, to, at)
+  }
+
+  min(@expiry_if_moved(earliest, to), @expiry_if_moved(latest, to))
+}
+
+// Moving later either always uses more life or always uses less.
+proof fn worst_move_is_at_an_end(
+  limits: Limits,
+  history: History,
+  earliest: Moment,
+  moved: Moment,
+  latest: Moment,
+  to: Place,
+  at: Moment,
+) {
+  claim if earliest <= moved <= latest
+      and lasts_if_moved(limits, history, earliest, to, at)
+      and lasts_if_moved(limits, history, latest, to, at) {
+    lasts_if_moved(limits, history, moved, to, at)
+  } by {
+    cases limits.price(history.place) <= limits.price(to)
+  }
+}
+
+// How much of `total` the tube can spend in `place`, if it spends the rest in `other`. Returns none
+// if it wouldn't last even with all of that time in `other`.
+pub fn Life.longest_stay(self, place: Place, other: Place, total: Duration) -> Duration? {
+  require total >= 0s
+
+  claim if result is some(stay) { 0s <= stay <= total }
+
+  spare = @left_after(other, total)
+  if spare.sign() < 0 { return none }
+  if @left_after(place, total).sign() >= 0 { return total }
+
+  extra_rate = @limits.rate(place).sub(@limits.rate(other))
+  prove extra_rate.value() == @limits.price(place) - @limits.price(other)
+  prove extra_rate.value() * total.micros() > spare.value()
+  time_to_spend(spare, extra_rate)
+}
+
 // The units that are left after more time in a place, which are negative if it's too long.
 fn Life.left_after(self, place: Place, time: Duration) -> Integer {
   claim result.value() == @left.value() - @limits.price(place) * time.micros()

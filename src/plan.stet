@@ -1,9 +1,10 @@
-// Says which run can still take a tube, for each of its tests.
+// Says which run can still take a tube for each of its tests, and when it must be chilled.
 
+import ./chilling { Chilling, Wait }
 import ./conditions { Place }
 import ./history { History }
 import ./lab { Assay, Run }
-import ./life { Life, lasts_until }
+import ./life { Life, lasts_if_moved, lasts_until }
 import ./limits { Share }
 import ./rack { Refusal, Tube }
 import ./schedule { Schedule, can_take }
@@ -11,6 +12,8 @@ import ./schedule { Schedule, can_take }
 pub data Plan {
   // The tube's history up to the schedule's `now`.
   history: History,
+  // It's none unless chilling gets the tube to a run that it would otherwise miss.
+  chilling: Chilling?,
   // One for each of the tube's tests, in the same order.
   findings: List<Finding>,
 }
@@ -21,6 +24,9 @@ pub data Finding { assay: Frozen<Assay>, share: Share?, outlook: Outlook }
 pub type Outlook = usable(Projection) | expired | kept_unlisted(Place) | out_of_thaws
 
 pub data Projection {
+  // When the life runs out if the tube stays where it is.
+  expires_if_left: Moment,
+  // The soonest that it can run out if the plan's chilling is done. With none, it's the same.
   expires: Moment,
   // The last moment by then at which the bench is open, if there's one to come.
   last_open: Moment?,
@@ -35,10 +41,18 @@ pub fn Outlook.run(self) -> Run? {
   if self is :usable(projection) and projection.booking is :assigned(run) { run } else { none }
 }
 
-// What must be true of any run that a tube is assigned to.
-pub spec fn is_safe(assay: Assay, history: History, run: Run) -> Bool {
-  lasts_until(assay.limits, history, run.start)
-    and history.thaws + (if history.place.is_frozen() { 1 } else { 0 }) <= assay.max_thaws
+// What must be true of any run that a tube is assigned to, whenever in its window it's chilled.
+pub spec fn is_safe(assay: Assay, history: History, chill: Chilling?, run: Run) -> Bool {
+  lasts = match chill {
+    none => lasts_until(assay.limits, history, run.start)
+    some(window) => every moved: Moment {
+      if window.earliest <= moved <= window.latest {
+        lasts_if_moved(assay.limits, history, moved, :kept(window.to), run.start)
+      }
+    }
+  }
+
+  lasts and history.thaws + (if history.place.is_frozen() { 1 } else { 0 }) <= assay.max_thaws
 }
 
 // Fails if the tube has been discarded, or has a record that's later than the schedule's `now`.
@@ -48,7 +62,7 @@ pub fn for_tube(tube: Tube, schedule: Schedule) -> Plan {
   claim if succeeds {
     every finding in result.findings {
       if finding.outlook.run() is some(run) {
-        is_safe(finding.assay, result.history, run)
+        is_safe(finding.assay, result.history, result.chilling, run)
           and can_take(schedule.lab, schedule.now, run, finding.assay.name)
       }
     }
@@ -57,26 +71,50 @@ pub fn for_tube(tube: Tube, schedule: Schedule) -> Plan {
   if tube.is_discarded { fail Refusal.discarded }
 
   history = tube.history.until(schedule.now)
+  chill = chilling.advise(waits(tube.assays, history, schedule), history, schedule.lab)
   thaw_times = thaws_for_runs(tube.assays, history, schedule)
   findings = tube.assays.map(assay => Finding {
     assay,
     share: assay.limits.share_used(history),
-    outlook: assess(assay, history, schedule, thaw_times),
+    outlook: assess(assay, history, schedule, chill, thaw_times),
   })
 
-  Plan { history, findings }
+  Plan { history, chilling: chill, findings }
 }
 
-fn assess(assay: Assay, history: History, schedule: Schedule, thaw_times: [Moment]) -> Outlook {
+// The tests that the tube is still good for and that have a run to wait for.
+fn waits(assays: [Frozen<Assay>], history: History, schedule: Schedule) -> List<Wait> {
+  var found = List<Wait>()
+  for assay in assays {
+    life = Life.of(assay.limits, history) else continue
+    run = schedule.next_run(assay.name) else continue
+    if has_thaws_for(assay, history, 0) { found.push(Wait { life, until: run.start }) }
+  }
+
+  found
+}
+
+fn assess(
+  assay: Assay,
+  history: History,
+  schedule: Schedule,
+  chill: Chilling?,
+  thaw_times: [Moment],
+) -> Outlook {
   claim if result.run() is some(run) {
-    is_safe(assay, history, run) and can_take(schedule.lab, schedule.now, run, assay.name)
+    is_safe(assay, history, chill, run) and can_take(schedule.lab, schedule.now, run, assay.name)
   }
 
   if assay.limits.unlisted_place(history) is some(place) { return :kept_unlisted(place) }
   life = Life.of(assay.limits, history) else return :expired
   if not has_thaws_for(assay, history, 0) { return :out_of_thaws }
 
-  expires = life.expiry()
+  expires_if_left = life.expiry()
+  expires = match chill {
+    none => expires_if_left
+    some(window) => life.expiry_if_moved_between(window.earliest, window.latest, :kept(window.to))
+  }
+
   booking: Booking = match schedule.next_run(assay.name) {
     none => :no_run
     some(run) if run.start > expires => :too_late(run)
@@ -86,6 +124,7 @@ fn assess(assay: Assay, history: History, schedule: Schedule, thaw_times: [Momen
   }
 
   :usable(Projection {
+    expires_if_left,
     expires,
     last_open: schedule.lab.hours.last_open(schedule.now, expires),
     booking,
@@ -104,7 +143,9 @@ fn thaws_for_runs(assays: [Frozen<Assay>], history: History, schedule: Schedule)
 
   var times = List<Moment>()
   for assay in assays.sorted_by(assay => schedule.next_run(assay.name)?.start else schedule.now) {
-    if assess(assay, history, schedule, times).run() is some(run) { times.push_unique(run.start) }
+    if assess(assay, history, schedule, none, times).run() is some(run) {
+      times.push_unique(run.start)
+    }
   }
 
   times

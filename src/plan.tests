@@ -29,8 +29,12 @@ test "a run takes a tube at the moment that it expires, and not a microsecond la
 
 test "a tube that runs out overnight has until the bench closes" {
   lab = day_lab([assay("glucose", [(bench, 12h)])], [run("evening", 18h, "glucose")])
-  expect plan_at(10h, tube_in(bench, lab), lab).findings[0].outlook
-    == :usable(Projection { expires: monday(21h), last_open: monday(17h), booking: :no_run })
+  expect plan_at(10h, tube_in(bench, lab), lab).findings[0].outlook == :usable(Projection {
+    expires_if_left: monday(21h),
+    expires: monday(21h),
+    last_open: monday(17h),
+    booking: :no_run,
+  })
 }
 
 test "each test is judged by its own limits" {
@@ -73,4 +77,69 @@ test "there's no plan for a discarded tube, or for a time before its last record
     lab,
   ) fails Refusal.discarded
   expect plan_at(8h, tube_in(fridge, lab), lab) fails :out_of_order
+}
+
+fn window(earliest: Duration, latest: Duration) -> Chilling {
+  Chilling { to: fridge, earliest: monday(earliest), latest: monday(latest) }
+}
+
+test "a tube is chilled in time to keep enough life for the wait in the fridge" {
+  // Two hours on the bench use half, and 22 in the fridge use the other half.
+  tuesday = run("tuesday", 33h, "glucose")
+  lab = day_lab([assay("glucose", [(bench, 4h), (fridge, 44h)])], [tuesday])
+  plan = plan_at(10h, tube_in(bench, lab), lab)
+  expect plan.chilling == window(10h, 11h)
+  expect plan.findings[0].outlook == :usable(Projection {
+    expires_if_left: monday(13h),
+    expires: monday(33h),
+    last_open: monday(33h),
+    booking: :assigned(tuesday),
+  })
+
+  too_late = plan_at(11h + 1s, tube_in(bench, lab), lab)
+  expect too_late.chilling is none and bookings(too_late) == [:too_late(tuesday)]
+}
+
+test "a tube is chilled before the bench closes, and can't be once it has" {
+  tuesday = run("tuesday", 33h, "glucose")
+  lab = day_lab([assay("glucose", [(bench, 20h), (fridge, 200h)])], [tuesday])
+  expect plan_at(10h, tube_in(bench, lab), lab).chilling == window(10h, 17h)
+
+  evening = plan_at(18h, tube_in(bench, lab), lab)
+  expect evening.chilling is none and bookings(evening) == [:too_late(tuesday)]
+}
+
+test "chilling waits for the run of a test that the fridge would spoil" {
+  assays: List<Frozen<Assay>> = [
+    assay("potassium", [(bench, 6h)]),
+    assay("glucose", [(bench, 4h), (fridge, 44h)]),
+  ]
+  tuesday = run("tuesday", 33h, "glucose")
+
+  early = day_lab(assays, [run("early", 10h + 30m, "potassium"), tuesday])
+  both = plan_at(10h, tube_in(bench, early), early)
+  expect both.chilling == window(10h + 30m, 11h)
+  expect bookings(both) == [:assigned(early.runs[0]), :assigned(tuesday)]
+
+  late = day_lab(assays, [run("late", 12h, "potassium"), tuesday])
+  one = plan_at(10h, tube_in(bench, late), late)
+  expect one.chilling is none and bookings(one) == [:assigned(late.runs[0]), :too_late(tuesday)]
+}
+
+test "a frozen tube is never thawed to be chilled" {
+  lab = day_lab(
+    [assay("glucose", [(freezer, 4h), (fridge, 44h)])],
+    [run("tuesday", 33h, "glucose")],
+  )
+  expect plan_at(10h, tube_in(freezer, lab), lab).chilling is none
+}
+
+test "of two chilled conditions that save as many tests, the one with the later deadline is advised" {
+  ice = Condition { name: "ice", kind: :chilled }
+  var lab = day_lab(
+    [assay("glucose", [(bench, 4h), (ice, 33h), (fridge, 44h)])],
+    [run("tuesday", 33h, "glucose")],
+  )
+  lab.conditions.insert(each(0, 3), ice)
+  expect plan_at(10h, tube_in(bench, lab), lab).chilling == window(10h, 11h)
 }

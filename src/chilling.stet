@@ -1,0 +1,52 @@
+// Chooses when a tube must be chilled. A tube is in one place for all its tests, so they share one
+// answer.
+
+import ./conditions { Condition, Place }
+import ./history { History }
+import ./lab { Lab }
+import ./life { Life }
+
+// Move the tube to this condition at any time from `earliest` to `latest`. The bench is open at
+// `latest`.
+pub data Chilling { to: Condition, earliest: Moment, latest: Moment }
+  where earliest <= latest and to.kind is :chilled
+
+// A test's life, and the start of the run that it has to last until.
+pub data Wait { life: Life, until: Moment }
+
+data Rescue { chilling: Chilling, tests_saved: Size }
+
+// Picks the chilled condition that saves the most tests, and then the one that leaves most time.
+pub fn advise(waits: [Wait], history: History, lab: Lab) -> Chilling? {
+  // Taking a tube out of the freezer would cost it a thaw.
+  claim if history.place.is_frozen() { result is none }
+
+  if history.place.is_frozen() { return none }
+
+  lab.conditions
+    .filter(condition => condition.kind is :chilled)
+    .filter_map(condition => rescue_in(condition, waits, history, lab))
+    .max_by(rescue => (rescue.tests_saved, rescue.chilling.latest))?.chilling
+}
+
+// The window that saves every test that this condition can save, and loses none.
+fn rescue_in(condition: Condition, waits: [Wait], history: History, lab: Lab) -> Rescue? {
+  now = history.as_of
+  cold: Place = :kept(condition)
+  var earliest = now, deadlines = List<Moment>()
+  for wait in waits {
+    if wait.life.longest_stay(cold, history.place, wait.until - now) is some(in_cold) {
+      // This test makes its run as things are, and may not stand being chilled for longer.
+      earliest = max(earliest, wait.until - in_cold)
+    } else if wait.life.longest_stay(history.place, cold, wait.until - now) is some(in_place) {
+      // Deadlines are whole seconds, so that a window is still one when it's printed.
+      deadlines.push((now + in_place).round_down(1s))
+    }
+  }
+
+  staffed = deadlines.filter_map(deadline => lab.hours.last_open(earliest, deadline))
+  Rescue {
+    chilling: Chilling { to: condition, earliest, latest: try staffed.min() },
+    tests_saved: staffed.size,
+  }
+}
