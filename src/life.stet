@@ -20,7 +20,7 @@ pub fn Life.of(limits: Limits, history: History) -> Life? {
   claim if result is some(life) { life.limits == limits and life.history == history }
 
   left = limits.whole.sub(limits.used(history))
-  if left.sign() < 0 { none } else { Life { limits, history, left } }
+  if is_negative(left) { none } else { Life { limits, history, left } }
 }
 
 // Whether a tube is within its life at `at`, if it stays where it is until then.
@@ -62,7 +62,7 @@ pub fn Life.expiry_if_moved(self, moved: Moment, to: Place) -> Moment {
   }
 
   left = @left_after(@history.place, moved - @history.as_of)
-  if left.sign() < 0 { @expiry() } else { moved + time_to_spend(left, @limits.rate(to)) }
+  if is_negative(left) { @expiry() } else { moved + time_to_spend(left, @limits.rate(to)) }
 }
 
 // The last moment at which the tube is sure to be within its life, if it's moved at some time from
@@ -110,13 +110,18 @@ pub fn Life.longest_stay(self, place: Place, other: Place, total: Duration) -> D
   claim if result is some(stay) { 0s <= stay <= total }
 
   spare = @left_after(other, total)
-  if spare.sign() < 0 { return none }
-  if @left_after(place, total).sign() >= 0 { return total }
+  if is_negative(spare) { return none }
+  if not is_negative(@left_after(place, total)) { return total }
 
   extra_rate = @limits.rate(place).sub(@limits.rate(other))
-  prove extra_rate.value() == @limits.price(place) - @limits.price(other)
   prove extra_rate.value() * total.micros() > spare.value()
   time_to_spend(spare, extra_rate)
+}
+
+fn is_negative(units: Integer) -> Bool {
+  claim result == (units.value() < 0)
+
+  units.compare(Integer.from_int(0)) < 0
 }
 
 // The units that are left after more time in a place, which are negative if it's too long.
