@@ -38,6 +38,13 @@ pub fn Rack.collect(edit self, id: Name, at: Moment, take assays: List<Frozen<As
 }
 
 pub fn Rack.move(edit self, id: Name, at: Moment, move: Move) {
+  // No kind of move takes away exposure or thaws.
+  claim if succeeds {
+    was = (old @tubes)[id].history
+    @tubes[id].history.exposures == was.until(at).exposures
+      and @tubes[id].history.thaws >= was.thaws
+  }
+
   // Moving one tube leaves its parent and its portions as they were.
   claim every other: Name {
     other == id or identical(@tubes.get(other), (old @tubes).get(other))
