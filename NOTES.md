@@ -20,3 +20,24 @@
 5. Every moment since collection is counted once, and shares of life add up without rounding.
 6. If I chill a tube when I'm told to, it makes every run that it was assigned to.
 7. A deadline for chilling, and the start of an assigned run, are always within bench hours.
+
+## Other rules
+- A run that starts at the very moment of expiry still takes the tube. The bench is open at its
+  opening and closing times.
+- Only a run's start matters. Runs have no capacity, and running, thawing and moving take no time.
+- Each test is offered its earliest run in bench hours. Of runs that start together, it's the first
+  listed.
+- A frozen tube needs a thaw for each start time that it's assigned to, and is taken to go back to
+  the freezer between them. Earlier runs get the thaws first.
+- Chilling is advised only when it gets the tube to a run that it would miss. It may shorten the life
+  of a test that has no run within reach, and the report shows both expiries.
+- Freezing and warming are never advised, and nor is moving a frozen tube.
+- Of several chilled conditions, the one advised saves the most tests, and then has the latest deadline.
+- A parent stays in use, with its own tests, until it's discarded. A portion that lists no tests has
+  its parent's.
+- Events apply in order of time, and ties in the file's order.
+- One mistake refuses the whole file. That includes an unknown field, an event later than the report,
+  an id that's used again, dividing a frozen tube, and a `thaw` of a tube known not to be frozen.
+- Percentages are rounded up to a tenth. Deadlines are rounded down to a second, and the start of a
+  chilling window up.
+- When the clocks change, a shift's time means the first moment that they show it or a later time.
