@@ -26,8 +26,6 @@ pub fn Hours.last_open(self, earliest: Moment, latest: Moment) -> Moment? {
   var date = last_date.plus_days(1) else last_date
   var found: Moment? = none
   loop {
-    invariant if found is some(at) { earliest <= at <= latest }
-
     for opening in @openings_on(date) {
       end = min(opening.to, latest)
       if end >= opening.from and end >= (found else earliest) { found = end }

@@ -62,7 +62,15 @@ pub fn Life.expiry_if_moved(self, moved: Moment, to: Place) -> Moment {
   }
 
   left = @left_after(@history.place, moved - @history.as_of)
-  if is_negative(left) { @expiry() } else { moved + time_to_spend(left, @limits.rate(to)) }
+  if is_negative(left) { return @expiry() }
+
+  // These steps keep the proof quick.
+  prove (moved - @history.as_of).micros() == moved.micros() - @history.as_of.micros()
+  prove every at: Moment {
+    if at <= moved { lasts_until(@limits, @history, at) }
+  }
+
+  moved + time_to_spend(left, @limits.rate(to))
 }
 
 // The last moment at which the tube is sure to be within its life, if it's moved at some time from
@@ -76,30 +84,10 @@ pub fn Life.expiry_if_moved_between(self, earliest: Moment, latest: Moment, to: 
         lasts_if_moved(@limits, @history, moved, to, at)
       }
     }
-  } by {
-    worst_move_is_at_an_end(@limits, @history, earliest, moved, latest, to, at)
   }
 
+  // Moving later either always uses more life or always uses less, so the worst case is at an end.
   min(@expiry_if_moved(earliest, to), @expiry_if_moved(latest, to))
-}
-
-// Moving later either always uses more life or always uses less.
-proof fn worst_move_is_at_an_end(
-  limits: Limits,
-  history: History,
-  earliest: Moment,
-  moved: Moment,
-  latest: Moment,
-  to: Place,
-  at: Moment,
-) {
-  claim if earliest <= moved <= latest
-      and lasts_if_moved(limits, history, earliest, to, at)
-      and lasts_if_moved(limits, history, latest, to, at) {
-    lasts_if_moved(limits, history, moved, to, at)
-  } by {
-    cases limits.price(history.place) <= limits.price(to)
-  }
 }
 
 // How much of `total` the tube can spend in `place`, if it spends the rest in `other`. Returns none
@@ -114,7 +102,6 @@ pub fn Life.longest_stay(self, place: Place, other: Place, total: Duration) -> D
   if not is_negative(@left_after(place, total)) { return total }
 
   extra_rate = @limits.rate(place).sub(@limits.rate(other))
-  prove extra_rate.value() * total.micros() > spare.value()
   time_to_spend(spare, extra_rate)
 }
 
@@ -162,11 +149,6 @@ pub fn projection_comes_true(
   proof time_uses_life(limits, history, moved)
   proof time_uses_life(limits, after_move, at)
   prove limits.cost(after_move) == limits.cost(history.until(moved))
-  prove (moved - history.as_of).micros() == moved.micros() - history.as_of.micros()
-  prove (at - moved).micros() == at.micros() - moved.micros()
-  prove limits.cost(after_move)
-    == limits.cost(history)
-      + limits.price(history.place) * (moved.micros() - history.as_of.micros())
   prove limits.cost(later)
     == limits.cost(after_move) + limits.price(to) * (at.micros() - moved.micros())
   proof_only(

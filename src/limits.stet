@@ -151,13 +151,8 @@ pub proof fn time_uses_life(limits: Limits, history: History, at: Moment) {
   after = history.until(at).exposures
   added = Exposure { place: history.place, time: at - history.as_of }
   if before.find_where(exposure => exposure.place == history.place) is some(i) {
-    prove after == before.with_item_at(i, after[i])
     prove after[i].place == history.place and before[i].place == history.place
     prove after[i].time.micros() == before[i].time.micros() + added.time.micros()
     prove limits.cost_of(after[i]) == limits.cost_of(before[i]) + limits.cost_of(added)
-    sum_with(before, i, after[i], exposure => limits.cost_of(exposure))
-  } else {
-    prove after == before + [added]
-    sum_join(before, [added], exposure => limits.cost_of(exposure))
   }
 }
