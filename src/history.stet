@@ -14,10 +14,12 @@ pub type History {
   pub readonly thaws: Int = 0,
   // Whether the tube went from frozen to unrecorded and hasn't been seen since. That was counted as
   // a thaw, so a recorded thaw that ends the gap is the same one.
-  is_presumed_thawed: Bool = false,
+  pub readonly is_presumed_thawed: Bool = false,
 }
   // Every moment since collection is counted once.
   claim @exposures.sum(exposure => exposure.time.micros()) == @as_of.micros() - @collected.micros()
+  // A thaw is presumed only while its gap lasts, so it can't stand in for a later one.
+  claim if @is_presumed_thawed { @place is :unrecorded }
 
 pub table Contradiction | message: Literal {
   out_of_order          | "this is earlier than the tube's last record"
@@ -29,7 +31,8 @@ pub table Contradiction | message: Literal {
 // The history of a tube that has just been collected. Its place is unrecorded until it's moved.
 pub fn History.new(collected: Moment) -> History {
   claim result.collected == collected and result.as_of == collected
-  claim result.place is :unrecorded and result.thaws == 0
+  claim result.place is :unrecorded and result.thaws == 0 and not result.is_presumed_thawed
+  claim result.exposures.is_empty()
 
   History { collected, as_of: collected }
 }
@@ -47,6 +50,7 @@ pub fn History.until(self, at: Moment) -> History {
       and result.collected == @collected
       and result.place == @place
       and result.thaws == @thaws
+      and result.is_presumed_thawed == @is_presumed_thawed
   }
 
   claim if succeeds {
@@ -72,16 +76,29 @@ fn with_more(take exposures: List<Exposure>, place: Place, time: Duration) -> Li
   exposures
 }
 
+// Whether this is the history `was`, with the tube left where it was until `at` and then put in
+// `to`. It says nothing of thaws.
+pub spec fn History.continues(self, was: History, at: Moment, to: Place) -> Bool {
+  @collected == was.collected and @as_of == at and @place == to and every place: Place {
+    @micros_in(place)
+      == was.micros_in(place) + if place == was.place { (at - was.as_of).micros() } else { 0 }
+  }
+}
+
 // Returns the history after a move. Going from frozen to anything else is a thaw, whatever the
 // record calls it.
 pub fn History.moved(self, at: Moment, to: Place) -> History {
   claim fails == (at < @as_of)
   claim if succeeds {
-    result.place == to and result.as_of == at and result.exposures == @until(at).exposures
+    result.continues(self, at, to) and result.exposures == @until(at).exposures
   }
 
   claim if succeeds {
     result.thaws == @thaws + if @place.is_frozen() and not to.is_frozen() { 1 } else { 0 }
+  }
+
+  claim if succeeds {
+    result.is_presumed_thawed == (to is :unrecorded and (@place.is_frozen() or @is_presumed_thawed))
   }
 
   is_thaw = @place.is_frozen() and not to.is_frozen()
@@ -95,12 +112,26 @@ pub fn History.moved(self, at: Moment, to: Place) -> History {
 
 // A move that's recorded as a freeze.
 pub fn History.frozen(self, at: Moment, to: Condition) -> History {
+  claim succeeds == (at >= @as_of and to.kind is :frozen)
+  claim if succeeds {
+    result.continues(self, at, :kept(to)) and result.thaws == @thaws
+  }
+
   if to.kind is not :frozen { fail Contradiction.freeze_not_frozen }
   @moved(at, :kept(to))
 }
 
 // A move that's recorded as a thaw. After a gap, it shows that the tube had been frozen.
 pub fn History.thawed(self, at: Moment, to: Condition) -> History {
+  claim succeeds
+    == (at >= @as_of and to.kind is not :frozen and (@place.is_frozen() or @place is :unrecorded))
+  claim if succeeds { result.continues(self, at, :kept(to)) }
+
+  // Every recorded thaw is counted, unless it was counted when its gap began.
+  claim if succeeds {
+    result.thaws == @thaws + if @is_presumed_thawed { 0 } else { 1 }
+  }
+
   if to.kind is :frozen { fail Contradiction.thaw_to_frozen }
   if @place is :kept(_) and not @place.is_frozen() { fail Contradiction.thaw_without_freezing }
 

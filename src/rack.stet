@@ -19,6 +19,29 @@ pub type Rack { pub readonly tubes: Map<Name, Tube> = Map() }
 
 pub type Move = move(Place) | freeze(Condition) | thaw(Condition)
 
+// The place that the record names.
+pub spec fn Move.place(self) -> Place {
+  match self {
+    :move(place) => place
+    :freeze(condition) | :thaw(condition) => :kept(condition)
+  }
+}
+
+// Whether a tube that's in this place can make the move.
+pub spec fn Move.is_possible_from(self, place: Place) -> Bool {
+  match self {
+    :move(_) => true
+    :freeze(to) => to.kind is :frozen
+    :thaw(to) => to.kind is not :frozen and (place.is_frozen() or place is :unrecorded)
+  }
+}
+
+// Any move out of frozen is a thaw, and so is a recorded thaw that wasn't already presumed.
+pub spec fn Move.adds_thaw_to(self, was: History) -> Bool {
+  if was.place.is_frozen() { return not @place().is_frozen() }
+  self is :thaw(_) and not was.is_presumed_thawed
+}
+
 pub table Refusal | message: Literal {
   id_in_use       | "another tube has this id"
   unknown_tube    | "no tube with this id has been collected or divided off by then"
@@ -27,6 +50,11 @@ pub table Refusal | message: Literal {
 }
 
 pub fn Rack.new() -> Rack { Rack {} }
+
+// Whether the tube is in use, and has no record that's later than `at`.
+pub spec fn Rack.takes_record(self, id: Name, at: Moment) -> Bool {
+  @tubes.get(id) is some(tube) and not tube.is_discarded and at >= tube.history.as_of
+}
 
 pub fn Rack.collect(edit self, id: Name, at: Moment, take assays: List<Frozen<Assay>>) {
   // A tube's history can't be wiped by collecting it again.
@@ -38,6 +66,24 @@ pub fn Rack.collect(edit self, id: Name, at: Moment, take assays: List<Frozen<As
 }
 
 pub fn Rack.move(edit self, id: Name, at: Moment, move: Move) {
+  claim succeeds
+    == ((old self).takes_record(id, at) and move.is_possible_from((old @tubes)[id].history.place))
+
+  // The tube ends up in the place that the record names, with its exact count of thaws.
+  claim if succeeds {
+    was = (old @tubes)[id].history
+    now = @tubes[id].history
+    now.continues(was, at, move.place())
+      and now.thaws == was.thaws + (if move.adds_thaw_to(was) { 1 } else { 0 })
+      and now.is_presumed_thawed
+        == (now.place is :unrecorded and (was.place.is_frozen() or was.is_presumed_thawed))
+  }
+
+  // Nothing about it changes but its history.
+  claim if succeeds {
+    identical(@tubes[id], Tube { ..(old @tubes)[id], history: @tubes[id].history })
+  }
+
   // No kind of move takes away exposure or thaws.
   claim if succeeds {
     was = (old @tubes)[id].history
