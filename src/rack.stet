@@ -16,6 +16,18 @@ pub data Tube {
 
 // A discarded tube stays here, so that its id can't be given to a fresh one.
 pub type Rack { pub readonly tubes: Map<Name, Tube> = Map() }
+  // No event loses a tube, takes away its exposure or its thaws, or undoes its discarding.
+  claim every method {
+    every id: Name {
+      if (old @tubes).get(id) is some(was) { @tubes.get(id) is some(now) and now.keeps_past(was) }
+    }
+  }
+
+pub spec fn Tube.keeps_past(self, was: Tube) -> Bool {
+  @history.thaws >= was.history.thaws
+    and (@is_discarded or not was.is_discarded)
+    and every place: Place { @history.micros_in(place) >= was.history.micros_in(place) }
+}
 
 pub type Move = move(Place) | freeze(Condition) | thaw(Condition)
 
@@ -61,6 +73,16 @@ pub fn Rack.collect(edit self, id: Name, at: Moment, take assays: List<Frozen<As
   claim fails == (old @tubes).has(id)
   claim if fails { identical(self, old self) }
 
+  // A new tube has no exposure and no thaws, and its time is unrecorded from `at`.
+  claim if succeeds {
+    @tubes[id]
+      == Tube { id, parent: none, assays: old assays, history: History(at), is_discarded: false }
+  }
+
+  claim every other: Name {
+    other == id or identical(@tubes.get(other), (old @tubes).get(other))
+  }
+
   if @tubes.has(id) { fail Refusal.id_in_use }
   @tubes[id] = Tube { id, parent: none, assays, history: History(at) }
 }
@@ -105,7 +127,7 @@ pub fn Rack.move(edit self, id: Name, at: Moment, move: Move) {
     :thaw(condition) => before.thawed(at, condition)
   }
 
-  @set_history(id, after)
+  set_history(edit @tubes, id, after)
 }
 
 // Divides a portion off a tube. It starts where its parent is, and the parent stays in use. With no
@@ -126,12 +148,29 @@ pub fn Rack.divide(
     @tubes[portion].history.thaws == (old @tubes)[parent].history.thaws
   }
 
-  claim if succeeds { not (old @tubes).has(portion) }
-  claim if fails { identical(self, old self) }
-  claim if (old @tubes).get(parent) is some(tube) and not (old @tubes).has(portion) {
-    succeeds
-      == (not tube.is_discarded and not tube.history.place.is_frozen() and at >= tube.history.as_of)
+  // The parent keeps its own tests, and both tubes are in use.
+  claim if succeeds {
+    was = (old @tubes)[parent]
+    shared_past = @tubes[parent].history
+    @tubes[parent] == Tube { ..was, history: shared_past }
+      and @tubes[portion] == Tube {
+        id: portion,
+        parent,
+        assays: (old assays) else was.assays,
+        history: shared_past,
+        is_discarded: false,
+      }
   }
+
+  claim every other: Name {
+    other == parent or other == portion or identical(@tubes.get(other), (old @tubes).get(other))
+  }
+
+  claim if fails { identical(self, old self) }
+  claim succeeds
+    == ((old self).takes_record(parent, at)
+      and not (old @tubes)[parent].history.place.is_frozen()
+      and not (old @tubes).has(portion))
 
   source = @in_use(parent)
   if @tubes.has(portion) { fail Refusal.id_in_use }
@@ -139,12 +178,22 @@ pub fn Rack.divide(
 
   history = source.history.until(at)
   @tubes[portion] = Tube { id: portion, parent, assays: assays else source.assays, history }
-  @set_history(parent, history)
+  set_history(edit @tubes, parent, history)
 }
 
 // Records that a tube was used up or thrown away.
 pub fn Rack.discard(edit self, id: Name, at: Moment) {
+  claim succeeds == (old self).takes_record(id, at)
   claim if fails { identical(self, old self) }
+  claim if succeeds {
+    was = (old @tubes)[id]
+    @tubes[id] == Tube { ..was, history: was.history.until(at), is_discarded: true }
+  }
+
+  // Its parent and its portions stay in use.
+  claim every other: Name {
+    other == id or identical(@tubes.get(other), (old @tubes).get(other))
+  }
 
   tube = @in_use(id)
   @tubes[id] = Tube { ..tube, history: tube.history.until(at), is_discarded: true }
@@ -156,7 +205,8 @@ fn Rack.in_use(self, id: Name) -> read Tube {
   tube
 }
 
-fn Rack.set_history(edit self, id: Name, take history: History) {
-  edit tube = @tubes.get(id) else panic("the tube was just found")
+// This isn't a method, since by itself it wouldn't keep a tube's past.
+fn set_history(edit tubes: Map<Name, Tube>, id: Name, take history: History) {
+  edit tube = tubes.get(id) else panic("the tube was just found")
   tube.history = history
 }
