@@ -5,7 +5,9 @@
   from collection to the first move, and from an `untracked` event to the next move.
 - **Does a frozen tube thaw in unrecorded time?** Here it does, once, even if it's next seen frozen.
   The time counts at the worst condition, so the thaw count takes the worst case too.
-- **What if a test has no limit for a condition?** Then the lab hasn't validated it, and any time in
+- **Is a `thaw` that ends such a gap another one?** It's the same one, unless the tube was divided in
+  the gap. Only a thawed tube can be divided, so then it froze again, and the `thaw` is a second.
+ for a condition?** Then the lab hasn't validated it, and any time in
   that condition rules the test out. "The worst listed condition" is the test's shortest limit.
 - **What do bench hours restrict?** Starting a run, and chilling a tube. Life is used at all hours,
   and recorded events may have any time.

@@ -12,8 +12,8 @@ pub type History {
   pub readonly place: Place = :unrecorded,
   pub readonly exposures: List<Exposure> = [],
   pub readonly thaws: Int = 0,
-  // Whether the tube went from frozen to unrecorded and hasn't been seen since. That was counted as
-  // a thaw, so a recorded thaw that ends the gap is the same one.
+  // Whether the tube went from frozen to unrecorded and hasn't been seen or divided since. That was
+  // counted as a thaw, so a recorded thaw that ends the gap is the same one.
   pub readonly is_presumed_thawed: Bool = false,
 }
   // Every moment since collection is counted once.
@@ -138,4 +138,17 @@ pub fn History.thawed(self, at: Moment, to: Condition) -> History {
   after = @moved(at, :kept(to))
   was_frozen_unseen = @place is :unrecorded and not @is_presumed_thawed
   if was_frozen_unseen { History { ..after, thaws: after.thaws + 1 } } else { after }
+}
+
+// Returns the history that a tube and its portion both have after a division. Only a thawed tube
+// can be divided, so a thaw that's recorded later isn't one that was presumed before.
+pub fn History.divided(self, at: Moment) -> History {
+  claim fails == (at < @as_of)
+  claim if succeeds {
+    result.continues(self, at, @place) and result.exposures == @until(at).exposures
+  }
+
+  claim if succeeds { result.thaws == @thaws and not result.is_presumed_thawed }
+
+  History { ..@until(at), is_presumed_thawed: false }
 }

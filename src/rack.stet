@@ -140,7 +140,7 @@ pub fn Rack.divide(
   take assays: List<Frozen<Assay>>? = none,
 ) {
   claim if succeeds {
-    inherited = (old @tubes)[parent].history.until(at)
+    inherited = (old @tubes)[parent].history.divided(at)
     @tubes[portion].history == inherited and @tubes[parent].history == inherited
   }
 
@@ -176,7 +176,7 @@ pub fn Rack.divide(
   if @tubes.has(portion) { fail Refusal.id_in_use }
   if source.history.place.is_frozen() { fail Refusal.divided_frozen }
 
-  history = source.history.until(at)
+  history = source.history.divided(at)
   @tubes[portion] = Tube { id: portion, parent, assays: assays else source.assays, history }
   set_history(edit @tubes, parent, history)
 }

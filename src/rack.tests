@@ -33,6 +33,21 @@ test "a portion of a portion has all its ancestors' exposure and thaws" {
   expect rack.tubes["A"].history.thaws == 1
 }
 
+test "a thaw after a division in a gap is a second one, since the tube was thawed to be divided" {
+  var rack = Rack()
+  rack.collect("A", monday(8h), [])
+  rack.move("A", monday(9h), :freeze(freezer))
+  rack.move("A", monday(10h), :move(:unrecorded))
+  rack.divide("A", monday(11h), "A1")
+  expect rack.tubes.map((_, tube) => tube.history.thaws) == [1, 1]
+
+  rack.move("A1", monday(12h), :thaw(bench))
+  expect rack.tubes.map((_, tube) => tube.history.thaws) == [1, 2]
+
+  rack.move("A", monday(12h), :thaw(bench))
+  expect rack.tubes.map((_, tube) => tube.history.thaws) == [2, 2]
+}
+
 test "a portion is for its parent's tests unless it has its own" {
   var rack = thawed_once()
   rack.divide("A", monday(12h), "A1")
