@@ -11,6 +11,12 @@ import ./life { Life }
 pub data Chilling { to: Condition, earliest: Moment, latest: Moment }
   where earliest <= latest and to.kind is :chilled
 
+// Whether staff can do as they're told: the condition is one of the lab's, the window hasn't
+// passed, and its deadline is within bench hours.
+pub spec fn Chilling.is_possible(self, lab: Lab, now: Moment) -> Bool {
+  lab.conditions.has(@to) and now <= @earliest and lab.hours.is_staffed(@latest)
+}
+
 // A test's life, and the start of the run that it has to last until.
 pub data Wait { life: Life, until: Moment }
 
@@ -20,6 +26,7 @@ data Rescue { chilling: Chilling, tests_saved: Size }
 pub fn advise(waits: [Wait], history: History, lab: Lab) -> Chilling? {
   // Taking a tube out of the freezer would cost it a thaw.
   claim if history.place.is_frozen() { result is none }
+  claim if result is some(window) { window.is_possible(lab, history.as_of) }
 
   if history.place.is_frozen() { return none }
 
@@ -31,6 +38,12 @@ pub fn advise(waits: [Wait], history: History, lab: Lab) -> Chilling? {
 
 // The window that saves every test that this condition can save, and loses none.
 fn rescue_in(condition: Condition, waits: [Wait], history: History, lab: Lab) -> Rescue? {
+  claim if result?.chilling is some(window) {
+    window.to == condition
+      and history.as_of <= window.earliest
+      and lab.hours.is_staffed(window.latest)
+  }
+
   now = history.as_of
   cold: Place = :kept(condition)
   var earliest = now, deadlines = List<Moment>()

@@ -15,11 +15,36 @@ pub data Hours { zone: Zone, shifts: List<Shift>, closed: Set<Date> } where shif
 // One shift on one date. The bench is open at both of its ends.
 data Opening { from: Moment, to: Moment }
 
-pub fn Hours.is_open(self, at: Moment) -> Bool { @last_open(at, at) is not none }
+// Whether a moment is within bench hours: in one of the shifts, on a date that isn't closed.
+// - When the lab's clocks show a shift's times is left to `reaches`, which is only tested.
+pub spec fn Hours.is_staffed(self, at: Moment) -> Bool {
+  opaque
+
+  any date: Date { @is_staffed_by_shift_of(date, at) }
+}
+
+spec fn Hours.is_staffed_by_shift_of(self, date: Date, at: Moment) -> Bool {
+  not @closed.has(date) and any shift in @shifts { @covers(shift, date, at) }
+}
+
+spec fn Hours.covers(self, shift: Shift, date: Date, at: Moment) -> Bool {
+  is_same_day = shift.opens.ms_since_midnight() < shift.closes.ms_since_midnight()
+  closing_date = (if is_same_day { some(date) } else { date.plus_days(1) }) else return false
+  shift.day == date.weekday()
+    and @reaches(date, shift.opens) returns _
+    and @reaches(closing_date, shift.closes) returns _
+    and @reaches(date, shift.opens) <= at <= @reaches(closing_date, shift.closes)
+}
+
+pub fn Hours.is_open(self, at: Moment) -> Bool {
+  claim if result { @is_staffed(at) }
+
+  @last_open(at, at) is not none
+}
 
 // The last moment from `earliest` to `latest` at which the bench is open.
 pub fn Hours.last_open(self, earliest: Moment, latest: Moment) -> Moment? {
-  claim if result is some(at) { earliest <= at <= latest }
+  claim if result is some(at) { earliest <= at <= latest and @is_staffed(at) }
 
   // Where clocks go back over midnight, the next date's shift may already have opened.
   last_date = @zone.to_local(latest).date
@@ -41,6 +66,12 @@ pub fn Hours.last_open(self, earliest: Moment, latest: Moment) -> Moment? {
 }
 
 fn Hours.openings_on(self, date: Date) -> List<Opening> {
+  claim every opening in result {
+    every at: Moment {
+      if opening.from <= at <= opening.to { @is_staffed_by_shift_of(date, at) }
+    }
+  }
+
   if @closed.has(date) { return [] }
 
   @shifts.filter_map(shift => {

@@ -7,7 +7,7 @@ import ./lab { Assay, Run }
 import ./life { Life, lasts_if_moved, lasts_until }
 import ./limits { Share }
 import ./rack { Refusal, Tube }
-import ./schedule { Schedule, can_take }
+import ./schedule { Schedule, can_take, is_offered }
 
 pub data Plan {
   // The tube's history up to the schedule's `now`.
@@ -64,8 +64,14 @@ pub fn for_tube(tube: Tube, schedule: Schedule) -> Plan {
       if finding.outlook.run() is some(run) {
         is_safe(finding.assay, result.history, result.chilling, run)
           and can_take(schedule.lab, schedule.now, run, finding.assay.name)
+          and is_offered(schedule.lab, schedule.now, run, finding.assay.name)
+          and schedule.lab.runs.has(run)
       }
     }
+  }
+
+  claim if succeeds and result.chilling is some(window) {
+    window.is_possible(schedule.lab, schedule.now) and not tube.history.place.is_frozen()
   }
 
   if tube.is_discarded { fail Refusal.discarded }

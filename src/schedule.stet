@@ -12,13 +12,21 @@ pub type Schedule {
 }
   claim every name, run in @next_runs { @lab.runs.has(run) and can_take(@lab, @now, run, name) }
 
-// Whether a run is for this test, hasn't started yet, and starts while the bench is open.
+// Whether a run is for this test, hasn't started yet, and starts within bench hours.
+pub spec fn is_offered(lab: Lab, now: Moment, run: Run, test_name: Str) -> Bool {
+  run.start >= now
+    and lab.hours.is_staffed(run.start)
+    and any name in run.tests { name == test_name }
+}
+
 pub fn can_take(lab: Lab, now: Moment, run: Run, test_name: Str) -> Bool {
+  claim if result { is_offered(lab, now, run, test_name) }
+
   run.tests.any(name => name == test_name) and run.start >= now and lab.hours.is_open(run.start)
 }
 
 pub fn Schedule.new(lab: Lab, now: Moment) -> Schedule {
-  claim result.now == now
+  claim result.now == now and identical(result.lab, lab)
 
   var next_runs = Map<Name, Run>()
   for assay in lab.assays {
