@@ -41,5 +41,5 @@
 - One mistake refuses the whole file. That includes an unknown field, an event later than the report,
   an id that's used again, dividing a frozen tube, and a `thaw` of a tube known not to be frozen.
 - Percentages are rounded up to a tenth. Deadlines are rounded down to a second, and the start of a
-  chilling window up.
+  chilling window up. A window with no whole second in it isn't advised.
 - When the clocks change, a shift's time means the first moment that they show it or a later time.

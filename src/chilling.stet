@@ -12,9 +12,12 @@ pub data Chilling { to: Condition, earliest: Moment, latest: Moment }
   where earliest <= latest and to.kind is :chilled
 
 // Whether staff can do as they're told: the condition is one of the lab's, the window hasn't
-// passed, and its deadline is within bench hours.
+// passed and has a whole second in it, and its deadline is within bench hours.
 pub spec fn Chilling.is_possible(self, lab: Lab, now: Moment) -> Bool {
-  lab.conditions.has(@to) and now <= @earliest and lab.hours.is_staffed(@latest)
+  lab.conditions.has(@to)
+    and now <= @earliest
+    and @earliest.round_up(1s) <= @latest
+    and lab.hours.is_staffed(@latest)
 }
 
 // A test's life, and the start of the run that it has to last until.
@@ -41,6 +44,7 @@ fn rescue_in(condition: Condition, waits: [Wait], history: History, lab: Lab) ->
   claim if result?.chilling is some(window) {
     window.to == condition
       and history.as_of <= window.earliest
+      and window.earliest.round_up(1s) <= window.latest
       and lab.hours.is_staffed(window.latest)
   }
 
@@ -57,7 +61,8 @@ fn rescue_in(condition: Condition, waits: [Wait], history: History, lab: Lab) ->
     }
   }
 
-  staffed = deadlines.filter_map(deadline => lab.hours.last_open(earliest, deadline))
+  // A shift may close partway through a second, and the window still needs a whole one in it.
+  staffed = deadlines.filter_map(deadline => lab.hours.last_open(earliest.round_up(1s), deadline))
   Rescue {
     chilling: Chilling { to: condition, earliest, latest: try staffed.min() },
     tests_saved: staffed.size,

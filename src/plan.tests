@@ -1,3 +1,4 @@
+import time
 import ./conditions { Condition }
 import ./lab { Lab }
 import ./samples { assay, bench, day_lab, freezer, fridge, monday, run }
@@ -124,6 +125,19 @@ test "chilling waits for the run of a test that the fridge would spoil" {
   late = day_lab(assays, [run("late", 12h, "potassium"), tuesday])
   one = plan_at(10h, tube_in(bench, late), late)
   expect one.chilling is none and bookings(one) == [:assigned(late.runs[0]), :too_late(tuesday)]
+}
+
+test "a window with no whole second in it isn't advised, since it would be printed backwards" {
+  var lab = day_lab(
+    [assay("potassium", [(bench, 20h)]), assay("glucose", [(bench, 20h), (fridge, 200h)])],
+    [run("last", 17h - 500ms, "potassium"), run("tuesday", 33h, "glucose")],
+  )
+  expect plan_at(10h, tube_in(bench, lab), lab).chilling == window(17h - 500ms, 17h)
+
+  lab.hours.shifts[0].closes = time.time_of_day(monday(17h - 1ms))
+  plan = plan_at(10h, tube_in(bench, lab), lab)
+  expect plan.chilling is none
+  expect bookings(plan) == [:assigned(lab.runs[0]), :too_late(lab.runs[1])]
 }
 
 test "a frozen tube is never thawed to be chilled" {
