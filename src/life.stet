@@ -86,6 +86,14 @@ pub fn Life.expiry_if_moved_between(self, earliest: Moment, latest: Moment, to: 
     }
   }
 
+  // It's no earlier than it has to be.
+  claim every at: Moment {
+    if lasts_if_moved(@limits, @history, earliest, to, at)
+        and lasts_if_moved(@limits, @history, latest, to, at) {
+      at <= result
+    }
+  }
+
   // Moving later either always uses more life or always uses less, so the worst case is at an end.
   min(@expiry_if_moved(earliest, to), @expiry_if_moved(latest, to))
 }

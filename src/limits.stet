@@ -52,6 +52,8 @@ pub fn Limits.listed(self) -> List<Limit> { @rates.map(rate => rate.limit) }
 
 // Whether the test has a limit that covers time in this place.
 pub fn Limits.allows(self, place: Place) -> Bool {
+  claim result == (@price(place) <= @whole.value())
+
   place is not :kept(condition) or @rates.any(rate => rate.limit.condition == condition)
 }
 
@@ -120,14 +122,39 @@ pub fn Limits.used(self, history: History) -> Integer {
 // An exact fraction of a test's life. It's above 1 once the tube has expired.
 pub data Share { used: Integer, whole: Integer } where whole.sign() > 0
 
+// Whether the tube has spent time in this place, and the test has no limit for it. Only in such a
+// place does one microsecond cost more than a whole life.
+pub spec fn Limits.is_ruled_out_by(self, place: Place, history: History) -> Bool {
+  @price(place) > @whole.value()
+    and any exposure in history.exposures { exposure.place == place and exposure.time > 0s }
+}
+
+// Whether this is the exact share that a history has used, or none if the test is ruled out.
+pub spec fn Limits.is_exact_share(self, share: Share?, history: History) -> Bool {
+  is_ruled_out = any exposure in history.exposures { @is_ruled_out_by(exposure.place, history) }
+  match share {
+    none => is_ruled_out
+    some(known) => not is_ruled_out
+      and known.used.value() == @cost(history)
+      and known.whole.value() == @whole.value()
+  }
+}
+
 // Returns none if the tube has been in a condition that has no limit to measure it against.
 pub fn Limits.share_used(self, history: History) -> Share? {
+  claim @is_exact_share(result, history)
+
   if @unlisted_place(history) is not none { return none }
   Share { used: @used(history), whole: @whole }
 }
 
 // The first place in which the tube has spent time that the test doesn't allow.
 pub fn Limits.unlisted_place(self, history: History) -> Place? {
+  claim match result {
+    some(place) => @is_ruled_out_by(place, history) and @cost(history) > @whole.value()
+    none => every exposure in history.exposures { not @is_ruled_out_by(exposure.place, history) }
+  }
+
   history.exposures.first_where(
     exposure => exposure.time > 0s and not @allows(exposure.place)
   )?.place

@@ -41,24 +41,93 @@ pub fn Outlook.run(self) -> Run? {
   if self is :usable(projection) and projection.booking is :assigned(run) { run } else { none }
 }
 
-// What must be true of any run that a tube is assigned to, whenever in its window it's chilled.
-pub spec fn is_safe(assay: Assay, history: History, chill: Chilling?, run: Run) -> Bool {
-  lasts = match chill {
-    none => lasts_until(assay.limits, history, run.start)
+// Whether the tube is within its life at `at`, whenever in its window it's chilled.
+pub spec fn lasts_as_planned(assay: Assay, history: History, chill: Chilling?, at: Moment) -> Bool {
+  match chill {
+    none => lasts_until(assay.limits, history, at)
     some(window) => every moved: Moment {
       if window.earliest <= moved <= window.latest {
-        lasts_if_moved(assay.limits, history, moved, :kept(window.to), run.start)
+        lasts_if_moved(assay.limits, history, moved, :kept(window.to), at)
       }
     }
   }
+}
 
-  lasts and history.thaws + (if history.place.is_frozen() { 1 } else { 0 }) <= assay.max_thaws
+// The thaws that a tube will have had at its first run.
+pub spec fn fewest_thaws(history: History) -> Int {
+  history.thaws + if history.place.is_frozen() { 1 } else { 0 }
+}
+
+// What must be true of any run that a tube is assigned to.
+pub spec fn is_safe(assay: Assay, history: History, chill: Chilling?, run: Run) -> Bool {
+  lasts_as_planned(assay, history, chill, run.start) and fewest_thaws(history) <= assay.max_thaws
+}
+
+// Whether both expiries are exact, and any reason that's given for having no run is true.
+pub spec fn Outlook.is_true_of(
+  self,
+  assay: Assay,
+  history: History,
+  chill: Chilling?,
+  schedule: Schedule,
+) -> Bool {
+  opaque
+
+  match self {
+    :kept_unlisted(place) => assay.limits.is_ruled_out_by(place, history)
+    :expired => not lasts_until(assay.limits, history, history.as_of)
+    :out_of_thaws => fewest_thaws(history) > assay.max_thaws
+    :usable(projection) => lasts_until(assay.limits, history, history.as_of)
+      and fewest_thaws(history) <= assay.max_thaws
+      and projection.has_exact_expiries(assay, history, chill)
+      and projection.follows(schedule, assay)
+  }
+}
+
+pub spec fn Projection.has_exact_expiries(
+  self,
+  assay: Assay,
+  history: History,
+  chill: Chilling?,
+) -> Bool {
+  every at: Moment {
+    (at <= @expires_if_left) == lasts_until(assay.limits, history, at)
+      and (at <= @expires) == lasts_as_planned(assay, history, chill, at)
+  }
+}
+
+// Whether the booking is about the test's next run, which is too late only if it's after the
+// expiry, and any last opening is within bench hours and the tube's life.
+pub spec fn Projection.follows(self, schedule: Schedule, assay: Assay) -> Bool {
+  next = schedule.next_run(assay.name)
+  is_about_next = match @booking {
+    :no_run => next is none
+    :too_late(run) => next == run and run.start > @expires
+    :assigned(run) | :needs_extra_thaw(run) => next == run and run.start <= @expires
+  }
+
+  is_about_next
+    and (@last_open is not some(at)
+      or (schedule.now <= at <= @expires and schedule.lab.hours.is_staffed(at)))
 }
 
 // Fails if the tube has been discarded, or has a record that's later than the schedule's `now`.
 pub fn for_tube(tube: Tube, schedule: Schedule) -> Plan {
   claim fails == (tube.is_discarded or schedule.now < tube.history.as_of)
   claim if succeeds { result.history == tube.history.until(schedule.now) }
+
+  // There's one finding for each of the tube's own tests, in their order.
+  claim if succeeds { result.findings.map(finding => finding.assay) == tube.assays }
+
+  // Each has the exact share and expiries.
+  claim if succeeds {
+    every finding in result.findings {
+      finding.assay.limits.is_exact_share(finding.share, result.history)
+        and finding.outlook.is_true_of(finding.assay, result.history, result.chilling, schedule)
+    }
+  }
+
+  // No tube is assigned to a run that starts after it expires, or outside bench hours.
   claim if succeeds {
     every finding in result.findings {
       if finding.outlook.run() is some(run) {
@@ -107,6 +176,7 @@ fn assess(
   chill: Chilling?,
   thaw_times: [Moment],
 ) -> Outlook {
+  claim result.is_true_of(assay, history, chill, schedule)
   claim if result.run() is some(run) {
     is_safe(assay, history, chill, run) and can_take(schedule.lab, schedule.now, run, assay.name)
   }
