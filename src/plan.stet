@@ -1,5 +1,7 @@
 // Says which run can still take a tube for each of its tests, and when it must be chilled.
 
+part proofs/plan
+
 import ./chilling { Chilling, Wait }
 import ./conditions { Place }
 import ./history { History }
@@ -111,6 +113,18 @@ pub spec fn Projection.follows(self, schedule: Schedule, assay: Assay) -> Bool {
       or (schedule.now <= at <= @expires and schedule.lab.hours.is_staffed(at)))
 }
 
+// The times at which the tube is assigned to a run.
+pub spec fn Plan.run_starts(self) -> SpecSet<Moment> {
+  SpecSet.of(@findings.filter_map(finding => finding.outlook.run()?.start))
+}
+
+// The thaws that the tube will have had once it's ready for a run at `start`. A frozen one needs a
+// thaw for that run, and one for each earlier time at which it's assigned to any.
+pub spec fn Plan.thaws_by(self, start: Moment) -> Int {
+  earlier = @run_starts().filter(at => at < start).size()
+  @history.thaws + if @history.place.is_frozen() { earlier + 1 } else { 0 }
+}
+
 // Fails if the tube has been discarded, or has a record that's later than the schedule's `now`.
 pub fn for_tube(tube: Tube, schedule: Schedule) -> Plan {
   claim fails == (tube.is_discarded or schedule.now < tube.history.as_of)
@@ -139,6 +153,19 @@ pub fn for_tube(tube: Tube, schedule: Schedule) -> Plan {
     }
   }
 
+  // No run takes a tube past its thaw limit, and none is refused for a thaw that's within it.
+  claim if succeeds {
+    every finding in result.findings {
+      if finding.outlook is :usable(projection) {
+        match projection.booking {
+          :assigned(run) => result.thaws_by(run.start) <= finding.assay.max_thaws
+          :needs_extra_thaw(run) => result.thaws_by(run.start) > finding.assay.max_thaws
+          :too_late(_) | :no_run => true
+        }
+      }
+    }
+  }
+
   claim if succeeds and result.chilling is some(window) {
     window.is_possible(schedule.lab, schedule.now) and not tube.history.place.is_frozen()
   }
@@ -154,7 +181,9 @@ pub fn for_tube(tube: Tube, schedule: Schedule) -> Plan {
     outlook: assess(assay, history, schedule, chill, thaw_times),
   })
 
-  Plan { history, chilling: chill, findings }
+  plan = Plan { history, chilling: chill, findings }
+  proof thaw_times_are_run_starts(plan, tube.assays, schedule, thaw_times)
+  plan
 }
 
 // The tests that the tube is still good for and that have a run to wait for.
@@ -177,6 +206,11 @@ fn assess(
   thaw_times: [Moment],
 ) -> Outlook {
   claim result.is_true_of(assay, history, chill, schedule)
+  claim result.counts_thaws(assay, history, thaw_times)
+  claim if history.place.is_frozen() and chill is none and history.as_of == schedule.now {
+    result.run()?.start == start_from_frozen(assay, history, schedule, thaw_times)
+  }
+
   claim if result.run() is some(run) {
     is_safe(assay, history, chill, run) and can_take(schedule.lab, schedule.now, run, assay.name)
   }
@@ -215,14 +249,34 @@ fn has_thaws_for(assay: Assay, history: History, earlier_runs: Size) -> Bool {
 
 // The times at which a frozen tube is thawed for runs. It goes back to the freezer between them.
 fn thaws_for_runs(assays: [Frozen<Assay>], history: History, schedule: Schedule) -> List<Moment> {
+  proved require history.as_of == schedule.now
+
+  claim result.all_distinct(at => at)
+  claim if history.place.is_frozen() { are_thaw_times(result, assays, history, schedule) }
+
   if not history.place.is_frozen() { return [] }
 
   var times = List<Moment>()
-  for assay in assays.sorted_by(assay => schedule.next_run(assay.name)?.start else schedule.now) {
+  by_start = assays.sorted_by(assay => next_start(assay, schedule))
+  for done, assay in by_start {
+    invariant times.all_distinct(at => at)
+    invariant are_thaw_times(times, by_start[..done], history, schedule)
+
+    proof later_thaw_changes_nothing(
+      by_start[..done + 1],
+      history,
+      schedule,
+      times,
+      next_start(assay, schedule),
+    )
     if assess(assay, history, schedule, none, times).run() is some(run) {
       times.push_unique(run.start)
     }
   }
 
   times
+}
+
+fn next_start(assay: Assay, schedule: Schedule) -> Moment {
+  schedule.next_run(assay.name)?.start else schedule.now
 }

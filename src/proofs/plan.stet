@@ -1,0 +1,109 @@
+// Why a frozen tube's thaws are counted exactly. `thaws_for_runs` judges each test by the thaws
+// found so far, and `for_tube` by all of them. They agree because the tests are taken in order of
+// start.
+part of plan
+
+// Whether a run is given or refused by the thaws in `times` that come before it.
+spec fn Outlook.counts_thaws(self, assay: Assay, history: History, times: [Moment]) -> Bool {
+  :usable(projection) = self else return true
+  match projection.booking {
+    :assigned(run) => thaws_at(run.start, history, times) <= assay.max_thaws
+    :needs_extra_thaw(run) => thaws_at(run.start, history, times) > assay.max_thaws
+    :too_late(_) | :no_run => true
+  }
+}
+
+spec fn thaws_at(start: Moment, history: History, times: [Moment]) -> Int {
+  history.thaws + if history.place.is_frozen() { times.count(at => at < start) + 1 } else { 0 }
+}
+
+// When a frozen tube that's thawed at `times` is run for this test, if it is.
+spec fn start_from_frozen(
+  assay: Assay,
+  history: History,
+  schedule: Schedule,
+  times: [Moment],
+) -> Moment? {
+  opaque
+
+  claim if result is some(at) { at == next_start(assay, schedule) }
+
+  start = try schedule.next_run(assay.name)?.start
+  is_run =
+    lasts_until(assay.limits, history, start) and thaws_at(start, history, times) <= assay.max_thaws
+  if is_run { start } else { none }
+}
+
+// Whether `times` are just the times at which a frozen tube that's thawed at them is run.
+spec fn are_thaw_times(
+  times: [Moment],
+  assays: [Frozen<Assay>],
+  history: History,
+  schedule: Schedule,
+) -> Bool {
+  each_is_needed = every at in times {
+    any assay in assays { start_from_frozen(assay, history, schedule, times) == at }
+  }
+
+  each_is_needed and every assay in assays {
+    if start_from_frozen(assay, history, schedule, times) is some(at) { times.has(at) }
+  }
+}
+
+proof fn later_thaw_changes_nothing(
+  assays: [Frozen<Assay>],
+  history: History,
+  schedule: Schedule,
+  times: [Moment],
+  later: Moment,
+) {
+  require every assay in assays { next_start(assay, schedule) <= later }
+
+  claim every assay in assays {
+    start_from_frozen(assay, history, schedule, times + [later])
+      == start_from_frozen(assay, history, schedule, times)
+  }
+}
+
+proof fn same_number_before(starts: SpecSet<Moment>, times: [Moment], start: Moment) {
+  require times.all_distinct(at => at), every at: Moment { starts.has(at) == times.has(at) }
+
+  claim starts.filter(at => at < start).size() == times.count(at => at < start)
+
+  from_set = starts.filter(at => at < start).keys()
+  from_list = times.filter(at => at < start)
+  pigeonhole(from_set, at => at, from_list)
+  pigeonhole(from_list, at => at, from_set)
+}
+
+proof fn thaw_times_are_run_starts(
+  plan: Plan,
+  assays: [Frozen<Assay>],
+  schedule: Schedule,
+  times: [Moment],
+) {
+  require times.all_distinct(at => at), plan.findings.size == assays.size
+  require if plan.history.place.is_frozen() {
+    are_thaw_times(times, assays, plan.history, schedule)
+  }
+
+  require if plan.history.place.is_frozen() {
+    every i, assay in assays {
+      plan.findings[i].outlook.run()?.start
+        == start_from_frozen(assay, plan.history, schedule, times)
+    }
+  }
+
+  claim every start: Moment { plan.thaws_by(start) == thaws_at(start, plan.history, times) }
+
+  if plan.history.place.is_frozen() {
+    prove every at in times { plan.run_starts().has(at) }
+    prove every at: Moment {
+      if plan.run_starts().has(at) { times.has(at) }
+    }
+
+    prove every start: Moment { plan.thaws_by(start) == thaws_at(start, plan.history, times) } by {
+      same_number_before(plan.run_starts(), times, start)
+    }
+  }
+}
