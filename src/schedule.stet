@@ -11,6 +11,10 @@ pub type Schedule {
   next_runs: Map<Name, Run>,
 }
   claim every name, run in @next_runs { @lab.runs.has(run) and can_take(@lab, @now, run, name) }
+  // For each of the lab's tests, no run that could take a tube is overlooked.
+  claim every assay in @lab.assays {
+    is_soonest(@next_runs.get(assay.name), @lab, @now, assay.name)
+  }
 
 // Whether a run is for this test, hasn't started yet, and starts within bench hours.
 pub spec fn is_offered(lab: Lab, now: Moment, run: Run, test_name: Str) -> Bool {
@@ -23,6 +27,17 @@ pub fn can_take(lab: Lab, now: Moment, run: Run, test_name: Str) -> Bool {
   claim if result { is_offered(lab, now, run, test_name) }
 
   run.tests.any(name => name == test_name) and run.start >= now and lab.hours.is_open(run.start)
+}
+
+// Whether no run for the test starts before `next`, or there's no run at all if that's none.
+pub spec fn is_soonest(next: Run?, lab: Lab, now: Moment, test_name: Str) -> Bool {
+  opaque
+
+  every run in lab.runs {
+    if can_take(lab, now, run, test_name) returns true {
+      next is some(first) and first.start <= run.start
+    }
+  }
 }
 
 pub fn Schedule.new(lab: Lab, now: Moment) -> Schedule {
@@ -39,12 +54,16 @@ pub fn Schedule.new(lab: Lab, now: Moment) -> Schedule {
 // Of runs that start together, this returns the one that's listed first.
 fn earliest_run(lab: Lab, now: Moment, test_name: Str) -> Run? {
   claim if result is some(run) { lab.runs.has(run) and can_take(lab, now, run, test_name) }
+  claim is_soonest(result, lab, now, test_name)
 
   lab.runs.filter(run => can_take(lab, now, run, test_name)).min_by(run => run.start)
 }
 
 pub fn Schedule.next_run(self, test_name: Name) -> read Run? {
   claim if result is some(run) { @lab.runs.has(run) and can_take(@lab, @now, run, test_name) }
+  claim if @lab.assays.any(assay => assay.name == test_name) {
+    is_soonest(result, @lab, @now, test_name)
+  }
 
   @next_runs.get(test_name)
 }
