@@ -35,6 +35,7 @@
   of a test that has no run within reach, and the report shows both expiries.
 - Freezing and warming are never advised, and nor is moving a frozen tube.
 - Of several chilled conditions, the one advised saves the most tests, and then has the latest deadline.
+  Of those that tie, it's the first listed.
 - A parent stays in use, with its own tests, until it's discarded. A portion that lists no tests has
   its parent's.
 - Events apply in order of time, and ties in the file's order.

@@ -1,7 +1,7 @@
 import time
 import ./conditions { Condition }
 import ./lab { Lab }
-import ./samples { assay, bench, day_lab, freezer, fridge, monday, run }
+import ./samples { assay, bench, day_lab, freezer, fridge, ice, monday, run }
 
 // A tube for all the lab's tests, collected at 09:00 on Monday and put straight in one condition.
 fn tube_in(condition: Condition, lab: Lab) -> Tube {
@@ -149,7 +149,6 @@ test "a frozen tube is never thawed to be chilled" {
 }
 
 test "of two chilled conditions that save as many tests, the one with the later deadline is advised" {
-  ice = Condition { name: "ice", kind: :chilled }
   var lab = day_lab(
     [assay("glucose", [(bench, 4h), (ice, 33h), (fridge, 44h)])],
     [run("tuesday", 33h, "glucose")],

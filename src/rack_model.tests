@@ -3,10 +3,7 @@
 import random
 import ./conditions { Condition, Place }
 import ./rack { Rack }
-import ./samples { bench, freezer, fridge, monday }
-
-const dry_ice = Condition { name: "dry ice", kind: :frozen }
-const destinations: List<Condition> = [bench, fridge, freezer, dry_ice]
+import ./samples { all_conditions, monday }
 
 type Event =
   | collect
@@ -110,7 +107,7 @@ fn apply(edit rack: Rack, record: Record) {
 
 // Most records are for the first few tubes, so that those get long histories.
 fn random_record(edit rng: random.Rng, second: Int) -> Record {
-  to = destinations[rng.below(destinations.size)]
+  to = all_conditions[rng.below(all_conditions.size)]
   event: Event = match rng.below(32) {
     0..=2 => :collect
     3..=6 => :move(to)

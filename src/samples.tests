@@ -8,7 +8,10 @@ import ./limits { Limit, Limits }
 
 pub const bench = Condition { name: "bench", kind: :ambient }
 pub const fridge = Condition { name: "fridge", kind: :chilled }
+pub const ice = Condition { name: "ice", kind: :chilled }
 pub const freezer = Condition { name: "freezer", kind: :frozen }
+pub const dry_ice = Condition { name: "dry ice", kind: :frozen }
+pub const all_conditions: List<Condition> = [bench, fridge, ice, freezer, dry_ice]
 
 pub fn moment(text: Str) -> Moment { time.parse(text) else panic("that isn't a timestamp") }
 
@@ -16,13 +19,15 @@ pub fn moment(text: Str) -> Moment { time.parse(text) else panic("that isn't a t
 pub fn monday(after: Duration) -> Moment { moment("2027-01-04T00:00:00Z") + after }
 
 // Few enough places that generated histories come back to them.
-pub type Spot = on_bench | in_fridge | in_freezer | nowhere
+pub type Spot = on_bench | in_fridge | on_ice | in_freezer | on_dry_ice | nowhere
 
 pub fn Spot.place(self) -> Place {
   match self {
     :on_bench => :kept(bench)
     :in_fridge => :kept(fridge)
+    :on_ice => :kept(ice)
     :in_freezer => :kept(freezer)
+    :on_dry_ice => :kept(dry_ice)
     :nowhere => :unrecorded
   }
 }
