@@ -1,96 +1,9 @@
-// Compares a rack with a model that keeps every tube's whole list of records, gives a portion a
-// copy of its parent's, and counts from the start each time.
+// Compares a rack with a logbook, on drawn records.
 import random
-import ./conditions { Condition, Place }
+import ./conditions { Place }
+import ./logbook { Event, Log, Logbook, Record }
 import ./rack { Rack }
 import ./samples { all_conditions, monday }
-
-type Event =
-  | collect
-  | move(Condition)
-  | freeze(Condition)
-  | thaw(Condition)
-  | untracked
-  | divide(portion: Text)
-  | discard
-
-data Record { second: Int, tube: Text, event: Event }
-
-// A tube's records since its specimen was collected, including its ancestors'.
-data Log { records: List<Record> }
-
-// Where the tube was during this second.
-fn Log.place_at(self, second: Int) -> Place {
-  var place: Place = :unrecorded
-  for record in @records.filter(record => record.second <= second) {
-    match record.event {
-      :move(to) | :freeze(to) | :thaw(to) => place = :kept(to)
-      :untracked => place = :unrecorded
-      :collect | :divide(_) | :discard => {}
-    }
-  }
-
-  place
-}
-
-type State = solid | liquid | unseen
-
-fn Log.states(self) -> List<State> {
-  var states = List<State>()
-  for record in @records {
-    match record.event {
-      :move(to) | :freeze(to) => states.push(if to.kind is :frozen { :solid } else { :liquid })
-      :untracked => states.push(:unseen)
-      :divide(_) => states.push(:liquid)
-      :thaw(_) => {
-        // It's taken to have been frozen since it was last seen.
-        while states.last() == State.unseen { _ = states.pop() }
-        states.extend([:solid, :liquid])
-      }
-      :collect | :discard => {}
-    }
-  }
-
-  states
-}
-
-fn count_thaws(states: [State]) -> Int {
-  var count = 0
-  for i in 1..states.size {
-    if states[i - 1] is :solid and states[i] is not :solid { count += 1 }
-  }
-
-  count
-}
-
-fn Log.thaws(self) -> Int { count_thaws(@states()) }
-
-// The thaws that must have happened, whatever went on while the tube was unseen.
-fn Log.certain_thaws(self) -> Int { count_thaws(@states().filter(state => state is not :unseen)) }
-
-fn Log.is_discarded(self) -> Bool { @records.any(record => record.event is :discard) }
-
-data Logbook { logs: Map<Text, Log> = Map() }
-
-fn Logbook.accepts(self, record: Record) -> Bool {
-  log = @logs.get(record.tube) else return record.event is :collect
-  if log.is_discarded() or log.records.any(past => past.second > record.second) { return false }
-
-  place = log.place_at(record.second)
-  is_frozen = place is :kept(condition) and condition.kind is :frozen
-  match record.event {
-    :collect => false
-    :freeze(to) => to.kind is :frozen
-    :thaw(to) => to.kind is not :frozen and (is_frozen or place is :unrecorded)
-    :divide(portion) => not is_frozen and not @logs.has(portion)
-    :move(_) | :untracked | :discard => true
-  }
-}
-
-fn Logbook.add(edit self, record: Record) {
-  @logs.get_or_insert(record.tube, Log { records: [] }).records.push(record)
-  if record.event is :divide(portion) { @logs[portion] = @logs[record.tube] }
-}
 
 fn apply(edit rack: Rack, record: Record) {
   at = monday(1s * record.second)
@@ -161,8 +74,8 @@ fn compare_on_random_records(edit rng: random.Rng) -> Logbook {
 }
 
 // Whether the tube went from the freezer to a gap, was divided in it, and then had a thaw recorded.
-fn Log.thaws_after_division_in_gap(self) -> Bool {
-  events = @records.map(record => record.event)
+fn thaws_after_division_in_gap(log: Log) -> Bool {
+  events = log.records.map(record => record.event)
   any i in 0..events.size {
     events[i..] is [:freeze(_), :untracked, :divide(_), :thaw(_), ..]
   }
@@ -173,7 +86,7 @@ test "500 racks agree with the model after every record" {
   var rng = random.new(1), divided_in_gap = 0, presumed = 0
   for _ in 0..500 {
     logs = compare_on_random_records(edit rng).logs
-    divided_in_gap += logs.count((_, log) => log.thaws_after_division_in_gap())
+    divided_in_gap += logs.count((_, log) => thaws_after_division_in_gap(log))
     presumed += logs.count((_, log) => log.thaws() > log.certain_thaws())
   }
 

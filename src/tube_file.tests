@@ -1,4 +1,7 @@
+import random
+import ./drawn_lab { DrawnLab }
 import ./history { Exposure }
+import ./logbook { Logbook }
 import ./samples { bench, freezer, fridge, moment }
 
 const example_lab: [u8] = embed "../examples/lab.json"
@@ -43,4 +46,15 @@ test "a mistake is reported with its event" {
   expect complaint(`"A1"`, `"C"`) == "[3]: another tube has this id"
   expect complaint("untracked", "shake").starts_with("[8].event: ")
   expect complaint(`"untracked"`, `"untracked", "patient": "Ann"`).contains("patient")
+}
+
+test "a shuffled file of events gives each tube its place and its thaws" (seed: u32) {
+  var rng = random.new(seed), book = Logbook {}
+  drawn = DrawnLab(edit rng)
+  for record in drawn.records { book.add(record) }
+
+  lab = lab_file.parse(drawn.lab_json())
+  rack = parse(drawn.tubes_json(), lab, drawn.moment_of(drawn.now))
+  expect rack.tubes.map((id, tube) => ("{id}", tube.history.place, tube.history.thaws))
+    == book.logs.map((id, log) => (id, log.place_at(drawn.now), log.thaws()))
 }
