@@ -52,9 +52,10 @@ pub fn DrawnLab.new(edit rng: Rng) -> DrawnLab {
   lab.add_random_records(edit rng)
 
   // Runs start on the hour, so some start together.
-  for i in 0..6 {
-    start = (lab.now / hour + rng.below(48) - 2) * hour
-    lab.runs.push(Batch { id: "R{i}", start, tests: lab.random_names(edit rng) })
+  for i in 0..8 {
+    start = (lab.now / hour + rng.below(40) - 2) * hour
+    tests = lab.random_names(edit rng).first_items(if i < 2 { 3 } else { 1 })
+    lab.runs.push(Batch { id: "R{i}", start, tests })
   }
 
   lab

@@ -30,6 +30,17 @@ pub fn Log.place_at(self, second: Int) -> Place {
   place
 }
 
+// The places are in the order that the tube first came to them.
+pub fn Log.seconds_in_each_place(self, until: Int) -> Map<Place, Int> {
+  var spent = Map<Place, Int>()
+  for i, record in @records {
+    place = Log { records: @records[..i + 1] }.place_at(record.second)
+    spent.get_or_insert(place, 0) += (@records.get(i + 1)?.second else until) - record.second
+  }
+
+  spent
+}
+
 type State = solid | liquid | unseen
 
 fn Log.states(self) -> List<State> {

@@ -1,6 +1,9 @@
 // These tests run the real main on a simulated machine.
+import random
 import tasks
 import server/scenarios { CommandResult, run_command, start_command, write_file }
+import ./drawn_lab { DrawnLab }
+import ./report_model { expected_report }
 import ./samples { moment }
 
 const example_lab: [u8] = embed "../examples/lab.json"
@@ -33,6 +36,17 @@ test "the example prints its report" with scenarios {
   })
 }
 
+test "drawn files print the model's report" (seed: u32) with scenarios {
+  var rng = random.new(seed)
+  drawn = DrawnLab(edit rng)
+  with_examples(() => {
+    write_file("lab", drawn.lab_json())
+    write_file("tubes", drawn.tubes_json())
+    expect run_command("lab tubes --at {drawn.moment_of(drawn.now)}")
+      == CommandResult { stdout: expected_report(drawn) }
+  })
+}
+
 test "a discarded tube is left out, and its portion isn't" with scenarios {
   with_examples(() => {
     discard = `[{"at": "2027-01-08T11:00:00+01:00", "tube": "A", "event": "discard"},`
@@ -60,6 +74,18 @@ test "a test that gets no run says why" with scenarios {
     write_file("lab", example_lab.replace(`"max_thaws": 1`, `"max_thaws": 0`))
     expect report_on(`"insulin"`, "freezer", "12:00")
       .ends_with("UNUSABLE: running it would mean more than 0 thaws\n")
+  })
+}
+
+test "the bench isn't called closed at an expiry that's shown as its closing time" with scenarios {
+  with_examples(() => {
+    write_file("lab", example_lab.replace(`"6h"`, `"6h0.5s"`))
+    expect report_on(`"potassium"`, "bench", "12:00")
+      .ends_with("    runs out Fri 2027-01-08 17:00:00 CET\n")
+
+    write_file("lab", example_lab.replace(`"6h"`, `"6h1s"`))
+    expect report_on(`"potassium"`, "bench", "12:00")
+      .ends_with("    the bench is closed then, and last open Fri 2027-01-08 17:00:00 CET\n")
   })
 }
 

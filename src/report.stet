@@ -75,9 +75,10 @@ fn add_expiry(edit text: Text, projection: Projection, clocks: Zone) {
     text.add(" if chilled, or {show(projection.expires_if_left, clocks)} if not")
   }
 
+  shown = projection.expires.round_down(1s)
   text.add(match projection.last_open {
     none => "\n    the bench is closed until after then\n"
-    some(open) if open < projection.expires and is_in_calendar(projection.expires) =>
+    some(open) if open < shown and is_in_calendar(shown) =>
       "\n    the bench is closed then, and last open {show(open, clocks)}\n"
     some(_) => "\n"
   })
