@@ -113,6 +113,14 @@ fn DrawnLab.add_random_records(edit self, edit rng: Rng) {
   }
 }
 
+pub fn DrawnLab.tube_ids(self) -> List<Text> {
+  @records.filter_map(record => match record.event {
+    :collect => some(record.tube)
+    :divide(portion) => some(portion)
+    else => none
+  })
+}
+
 pub fn DrawnLab.moment_of(self, second: Int) -> Moment { moment(@season.thursday) + 1s * second }
 
 // What the lab's clocks show at this second, as a report has it.
