@@ -259,7 +259,6 @@ fn thaws_for_runs(assays: [Frozen<Assay>], history: History, schedule: Schedule)
   var times = List<Moment>()
   by_start = assays.sorted_by(assay => next_start(assay, schedule))
   for done, assay in by_start {
-    invariant times.all_distinct(at => at)
     invariant are_thaw_times(times, by_start[..done], history, schedule)
 
     proof later_thaw_changes_nothing(

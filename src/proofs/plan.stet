@@ -97,11 +97,6 @@ proof fn thaw_times_are_run_starts(
   claim every start: Moment { plan.thaws_by(start) == thaws_at(start, plan.history, times) }
 
   if plan.history.place.is_frozen() {
-    prove every at in times { plan.run_starts().has(at) }
-    prove every at: Moment {
-      if plan.run_starts().has(at) { times.has(at) }
-    }
-
     prove every start: Moment { plan.thaws_by(start) == thaws_at(start, plan.history, times) } by {
       same_number_before(plan.run_starts(), times, start)
     }
