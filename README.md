@@ -71,23 +71,53 @@ each test. A `Lab` is plain data, so it needn't come from JSON.
 
 ## What's proved
 
-These hold for every call that returns.
+These hold for every call that returns. The proofs start at a `Lab` and the calls on a `Rack`, and
+stop at a `Plan`.
 
-- A tube is assigned only to a run that's for that test, hasn't started, and starts by the time the
-  tube expires. If it has to be chilled, that holds for every moment in the chilling window.
-- An assigned tube is within its thaw limit, counting the thaw that a frozen one still needs.
-- A portion starts with exactly its parent's history and thaws. Moving a tube changes no other.
-- No move takes away exposure or thaws, and time anywhere only adds to the life that's used.
-- Every moment since collection is counted once, in the place where the records put the tube.
+**Tubes**
+- A new tube has no exposure and no thaws, and its time is unrecorded until it's moved.
+- A move, a freeze or a thaw leaves the tube in the place that it names. It adds exactly one thaw if
+  the tube stops being frozen, or if it's a `thaw` that wasn't counted when its gap began, and
+  otherwise none.
+- A portion starts with exactly its parent's history and thaws, and its parent's tests unless it's
+  given its own.
+- Collecting, moving, dividing and discarding change no other tube, and none of them takes away
+  exposure or thaws. Each is refused only if it doesn't fit the records, and then changes nothing.
+- Every moment since collection is counted once, in the place where those calls put the tube.
+
+**Life**
 - A listed condition uses a whole life in exactly its limit, and unrecorded time in exactly the
-  test's shortest limit.
-- The expiry of a tube that's left where it is is exact to the microsecond.
+  test's shortest limit. Time anywhere only adds to the life that's used.
+
+**Plans**
+- A plan has one finding for each of the tube's own tests, in their order. Its share is exact, and
+  its expiries, as the tube is and if it's chilled, are exact to the microsecond.
+- A tube is assigned only to one of the lab's runs that's for that test, hasn't started, and starts
+  by the time the tube expires. If it has to be chilled, that holds for every moment in the window.
+- An assigned tube is within its thaw limit. A frozen one counts a thaw for that run, and one for
+  each earlier time at which the plan assigns it to any.
+- Any reason that's given for having no run is true. If there's no such reason, the tube gets the
+  test's next run, which for each of the lab's tests is the soonest that finds the bench open.
+- A chilling window is for one of the lab's chilled conditions, hasn't passed, has a whole second in
+  it, and is never given to a frozen tube.
+- A chilling deadline and the start of an assigned run are within a shift, on a date that isn't
+  closed. Turning a shift's local times into moments is only tested, and so is that no opening is
+  overlooked.
 
 ## What's only tested
 
-- That a tube gets the earliest run that it can make, that chilling saves as many tests as it can and
-  loses none, and the thaws of a frozen tube that goes to several runs. These are compared with a
-  model that tries every second.
-- Bench hours, with holidays, night shifts and clock changes, and that deadlines and runs are in them.
-- How a `thaw` after unrecorded time is counted.
-- Reading the two files, and the printed report, with its rounding.
+- That chilling is advised when it helps, saves as many tests as it can and loses none, with the best
+  condition and the latest deadline. Plans are compared with a model that has two chilled and two
+  frozen conditions, and tries every second.
+- That the rules for thaws, taken together, never count fewer than a tube's records show. Racks are
+  compared with a model on drawn records, with gaps and divisions inside them.
+- Finding every opening of the bench, with holidays, night shifts and clock changes.
+- Reading the two files, the order of events, and the printed report, with its rounding. Drawn files,
+  set around Berlin's clock changes, have to print a model's report to the letter, and a tube that's
+  chilled at a printed time has to make its runs.
+
+## What's checked at run time
+
+A library caller's `Limit` has to be positive, its `Hours` need a shift, a name can't be blank or have
+control characters, and a move that's projected with a `Life` can't be in the past. Breaking one of
+those panics. The command refuses such a file instead.
