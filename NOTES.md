@@ -7,7 +7,7 @@
   The time counts at the worst condition, so the thaw count takes the worst case too.
 - **Is a `thaw` that ends such a gap another one?** It's the same one, unless the tube was divided in
   the gap. Only a thawed tube can be divided, so then it froze again, and the `thaw` is a second.
- for a condition?** Then the lab hasn't validated it, and any time in
+- **What if a test has no limit for a condition?** Then the lab hasn't validated it, and any time in
   that condition rules the test out. "The worst listed condition" is the test's shortest limit.
 - **What do bench hours restrict?** Starting a run, and chilling a tube. Life is used at all hours,
   and recorded events may have any time.
