@@ -38,6 +38,13 @@ test "a tube that runs out overnight has until the bench closes" {
   })
 }
 
+test "a tube gets a scheduled run for a test that the lab's list doesn't have" {
+  noon = run("noon", 12h, "iron")
+  lab = day_lab([assay("glucose", [(bench, 4h)])], [noon])
+  tube = Tube { ..tube_in(bench, lab), assays: [assay("iron", [(bench, 4h)])] }
+  expect bookings(plan_at(10h, tube, lab)) == [:assigned(noon)]
+}
+
 test "each test is judged by its own limits" {
   lab = day_lab(
     [
