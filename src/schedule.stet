@@ -11,10 +11,8 @@ pub type Schedule {
   next_runs: Map<Name, Run>,
 }
   claim every name, run in @next_runs { @lab.runs.has(run) and can_take(@lab, @now, run, name) }
-  // For each of the lab's tests, no run that could take a tube is overlooked.
-  claim every assay in @lab.assays {
-    is_soonest(@next_runs.get(assay.name), @lab, @now, assay.name)
-  }
+  // No run that could take a tube is overlooked, whatever the test.
+  claim every name: Name { is_soonest(@next_runs.get(name), @lab, @now, name) }
 
 // Whether a run is for this test, hasn't started yet, and starts within bench hours.
 pub spec fn is_offered(lab: Lab, now: Moment, run: Run, test_name: Str) -> Bool {
@@ -61,9 +59,7 @@ fn earliest_run(lab: Lab, now: Moment, test_name: Str) -> Run? {
 
 pub fn Schedule.next_run(self, test_name: Name) -> read Run? {
   claim if result is some(run) { @lab.runs.has(run) and can_take(@lab, @now, run, test_name) }
-  claim if @lab.assays.any(assay => assay.name == test_name) {
-    is_soonest(result, @lab, @now, test_name)
-  }
+  claim is_soonest(result, @lab, @now, test_name)
 
   @next_runs.get(test_name)
 }
