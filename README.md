@@ -97,7 +97,7 @@ stop at a `Plan`.
 - An assigned tube is within its thaw limit. A frozen one counts a thaw for that run, and one for
   each earlier time at which the plan assigns it to any.
 - Any reason that's given for having no run is true. If there's no such reason, the tube gets the
-  test's next run, which for each of the lab's tests is the soonest that finds the bench open.
+  test's next run, which is the soonest that finds the bench open.
 - A chilling window is for one of the lab's chilled conditions, hasn't passed, has a whole second in
   it, and is never given to a frozen tube.
 - A chilling deadline and the start of an assigned run are within a shift, on a date that isn't

@@ -42,8 +42,8 @@ pub fn Schedule.new(lab: Lab, now: Moment) -> Schedule {
   claim result.now == now and identical(result.lab, lab)
 
   var next_runs = Map<Name, Run>()
-  for assay in lab.assays {
-    if earliest_run(lab, now, assay.name) is some(run) { next_runs[assay.name] = run }
+  for name in Set.of(lab.runs.flat_map(run => run.tests)) {
+    if earliest_run(lab, now, name) is some(run) { next_runs[name] = run }
   }
 
   Schedule { lab, now, next_runs }
