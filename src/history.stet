@@ -97,6 +97,11 @@ pub fn History.moved(self, at: Moment, to: Place) -> History {
     result.thaws == @thaws + if @place.is_frozen() and not to.is_frozen() { 1 } else { 0 }
   }
 
+  // No thaw is missed or made up, going by the lab's own kinds and not by `is_frozen`.
+  claim if succeeds and @place is :kept(from) and to is :kept(into) {
+    (result.thaws > @thaws) == (from.kind is :frozen and into.kind is :ambient | :chilled)
+  }
+
   claim if succeeds {
     result.is_presumed_thawed == (to is :unrecorded and (@place.is_frozen() or @is_presumed_thawed))
   }

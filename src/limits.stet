@@ -32,6 +32,9 @@ pub table BadLimits | message: Literal {
 pub fn Limits.new(limits: [Limit]) -> Limits {
   claim if succeeds { result.listed() == limits }
 
+  // No limit is hidden by another for the same condition, and no sound list is refused.
+  claim succeeds == (limits.size > 0 and limits.all_distinct(limit => limit.condition))
+
   if limits.is_empty() { fail BadLimits.empty }
   if Set.of(limits.map(limit => limit.condition)).size < limits.size { fail BadLimits.repeated }
 

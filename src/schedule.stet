@@ -24,6 +24,9 @@ pub spec fn is_offered(lab: Lab, now: Moment, run: Run, test_name: Str) -> Bool 
 pub fn can_take(lab: Lab, now: Moment, run: Run, test_name: Str) -> Bool {
   claim if result { is_offered(lab, now, run, test_name) }
 
+  // That `is_open` finds every opening is only tested.
+  claim if is_offered(lab, now, run, test_name) and lab.hours.is_open(run.start) { result }
+
   run.tests.any(name => name == test_name) and run.start >= now and lab.hours.is_open(run.start)
 }
 
