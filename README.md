@@ -100,13 +100,14 @@ stop at a `Plan`.
   test's next run, which is the soonest that finds the bench open.
 - A chilling window is for one of the lab's chilled conditions, hasn't passed, has a whole second in
   it, and is never given to a frozen tube.
+- Chilling never costs a test a run that the tube would have lasted until as it is.
 - A chilling deadline and the start of an assigned run are within a shift, on a date that isn't
   closed. Turning a shift's local times into moments is only tested, and so is that no opening is
   overlooked.
 
 ## What's only tested
 
-- That chilling is advised when it helps, saves as many tests as it can and loses none, with the best
+- That chilling is advised when it helps, and saves as many tests as it can, with the best
   condition and the latest deadline. Plans are compared with a model that has two chilled and two
   frozen conditions, and tries every second.
 - That the rules for thaws, taken together, never count fewer than a tube's records show. Racks are

@@ -4,7 +4,8 @@
 import ./conditions { Condition, Place }
 import ./history { History }
 import ./lab { Lab }
-import ./life { Life }
+import ./limits { Limits }
+import ./life { Life, lasts_if_moved, lasts_until }
 
 // Move the tube to this condition at any time from `earliest` to `latest`. The bench is open at
 // `latest`.
@@ -23,6 +24,22 @@ pub spec fn Chilling.is_possible(self, lab: Lab, now: Moment) -> Bool {
 // A test's life, and the start of the run that it has to last until.
 pub data Wait { life: Life, until: Moment }
 
+// Whether a tube that would last until `at` where it is doesn't, if it's moved at `moved`.
+pub spec fn spoils(limits: Limits, history: History, moved: Moment, to: Place, at: Moment) -> Bool {
+  opaque
+
+  lasts_until(limits, history, at) and not lasts_if_moved(limits, history, moved, to, at)
+}
+
+// Whether no move from `earliest` on costs the test its run, if its life is this history's.
+pub spec fn Wait.allows_move(self, history: History, earliest: Moment, to: Place) -> Bool {
+  every moved: Moment {
+    if @life.history == history and earliest <= moved {
+      not spoils(@life.limits, history, moved, to, @until)
+    }
+  }
+}
+
 data Rescue { chilling: Chilling, tests_saved: Size }
 
 // Picks the chilled condition that saves the most tests, and then the one that leaves most time.
@@ -30,11 +47,13 @@ pub fn advise(waits: [Wait], history: History, lab: Lab) -> Chilling? {
   // Taking a tube out of the freezer would cost it a thaw.
   claim if history.place.is_frozen() { result is none }
   claim if result is some(window) { window.is_possible(lab, history.as_of) }
+  claim if result is some(window) {
+    every wait in waits { wait.allows_move(history, window.earliest, :kept(window.to)) }
+  }
 
   if history.place.is_frozen() { return none }
 
   lab.conditions
-    .filter(condition => condition.kind is :chilled)
     .filter_map(condition => rescue_in(condition, waits, history, lab))
     .max_by(rescue => (rescue.tests_saved, rescue.chilling.latest))?.chilling
 }
@@ -48,10 +67,20 @@ fn rescue_in(condition: Condition, waits: [Wait], history: History, lab: Lab) ->
       and lab.hours.is_staffed(window.latest)
   }
 
+  claim if result?.chilling is some(window) {
+    every wait in waits { wait.allows_move(history, window.earliest, :kept(window.to)) }
+  }
+
+  if condition.kind is not :chilled { return none }
+
   now = history.as_of
   cold: Place = :kept(condition)
   var earliest = now, deadlines = List<Moment>()
-  for wait in waits {
+  for done, wait in waits {
+    invariant earliest >= now
+    invariant every past in waits[..done] { past.allows_move(history, earliest, cold) }
+
+    proof longest_stay_is_safe(wait, cold)
     if wait.life.longest_stay(cold, history.place, wait.until - now) is some(in_cold) {
       // This test makes its run as things are, and may not stand being chilled for longer.
       earliest = max(earliest, wait.until - in_cold)
@@ -66,5 +95,17 @@ fn rescue_in(condition: Condition, waits: [Wait], history: History, lab: Lab) ->
   Rescue {
     chilling: Chilling { to: condition, earliest, latest: try staffed.min() },
     tests_saved: staffed.size,
+  }
+}
+
+proof fn longest_stay_is_safe(wait: Wait, to: Place) {
+  claim every moved: Moment {
+    life = wait.life
+    total = wait.until - life.history.as_of
+    if moved >= life.history.as_of and spoils(life.limits, life.history, moved, to, wait.until) {
+      moved < wait.until
+        and life.survives(to, 0, life.history.place, total)
+        and not life.survives(to, wait.until.micros() - moved.micros(), life.history.place, total)
+    }
   }
 }

@@ -98,12 +98,25 @@ pub fn Life.expiry_if_moved_between(self, earliest: Moment, latest: Moment, to: 
   min(@expiry_if_moved(earliest, to), @expiry_if_moved(latest, to))
 }
 
+// Whether the tube lasts for `total`, with `micros` of that in `place` and the rest in `other`.
+pub spec fn Life.survives(self, place: Place, micros: Int, other: Place, total: Duration) -> Bool {
+  @limits.cost(@history)
+      + @limits.price(place) * micros
+      + @limits.price(other) * (total.micros() - micros)
+    <= @limits.whole.value()
+}
+
 // How much of `total` the tube can spend in `place`, if it spends the rest in `other`. Returns none
 // if it wouldn't last even with all of that time in `other`.
 pub fn Life.longest_stay(self, place: Place, other: Place, total: Duration) -> Duration? {
   require total >= 0s
 
-  claim if result is some(stay) { 0s <= stay <= total }
+  claim (result is none) == not @survives(place, 0, other, total)
+  claim if result is some(stay) {
+    0s <= stay <= total and every micros in 0..=total.micros() {
+      (micros <= stay.micros()) == @survives(place, micros, other, total)
+    }
+  }
 
   spare = @left_after(other, total)
   if is_negative(spare) { return none }

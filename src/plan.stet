@@ -2,7 +2,7 @@
 
 part proofs/plan
 
-import ./chilling { Chilling, Wait }
+import ./chilling { Chilling, Wait, spoils }
 import ./conditions { Place }
 import ./history { History }
 import ./lab { Assay, Run }
@@ -113,6 +113,12 @@ pub spec fn Projection.follows(self, schedule: Schedule, assay: Assay) -> Bool {
       or (schedule.now <= at <= @expires and schedule.lab.hours.is_staffed(at)))
 }
 
+// Whether a run is too late only if it would be with no chilling too.
+pub spec fn Finding.keeps_its_run(self, history: History) -> Bool {
+  :usable(projection) = @outlook else return true
+  projection.booking is not :too_late(run) or not lasts_until(@assay.limits, history, run.start)
+}
+
 // The times at which the tube is assigned to a run.
 pub spec fn Plan.run_starts(self) -> SpecSet<Moment> {
   SpecSet.of(@findings.filter_map(finding => finding.outlook.run()?.start))
@@ -166,6 +172,11 @@ pub fn for_tube(tube: Tube, schedule: Schedule) -> Plan {
     }
   }
 
+  // Chilling never costs a test a run that the tube would have lasted until.
+  claim if succeeds {
+    every finding in result.findings { finding.keeps_its_run(result.history) }
+  }
+
   claim if succeeds and result.chilling is some(window) {
     window.is_possible(schedule.lab, schedule.now) and not tube.history.place.is_frozen()
   }
@@ -173,13 +184,18 @@ pub fn for_tube(tube: Tube, schedule: Schedule) -> Plan {
   if tube.is_discarded { fail Refusal.discarded }
 
   history = tube.history.until(schedule.now)
-  chill = chilling.advise(waits(tube.assays, history, schedule), history, schedule.lab)
+  waiting = waits(tube.assays, history, schedule)
+  chill = chilling.advise(waiting, history, schedule.lab)
   thaw_times = thaws_for_runs(tube.assays, history, schedule)
   findings = tube.assays.map(assay => Finding {
     assay,
     share: assay.limits.share_used(history),
     outlook: assess(assay, history, schedule, chill, thaw_times),
   })
+
+  prove every finding in findings { finding.keeps_its_run(history) } by {
+    no_run_is_lost(finding, waiting, history, chill, schedule)
+  }
 
   plan = Plan { history, chilling: chill, findings }
   proof thaw_times_are_run_starts(plan, tube.assays, schedule, thaw_times)
@@ -188,8 +204,13 @@ pub fn for_tube(tube: Tube, schedule: Schedule) -> Plan {
 
 // The tests that the tube is still good for and that have a run to wait for.
 fn waits(assays: [Frozen<Assay>], history: History, schedule: Schedule) -> List<Wait> {
+  claim every wait in result { wait.life.history == history and wait.until >= schedule.now }
+  claim every assay in assays { is_waiting(assay, result, history, schedule) }
+
   var found = List<Wait>()
-  for assay in assays {
+  for done, assay in assays {
+    invariant every past in assays[..done] { is_waiting(past, found, history, schedule) }
+
     life = Life.of(assay.limits, history) else continue
     run = schedule.next_run(assay.name) else continue
     if has_thaws_for(assay, history, 0) { found.push(Wait { life, until: run.start }) }

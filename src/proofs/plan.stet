@@ -1,6 +1,6 @@
 // Why a frozen tube's thaws are counted exactly. `thaws_for_runs` judges each test by the thaws
 // found so far, and `for_tube` by all of them. They agree because the tests are taken in order of
-// start.
+// start. After that comes why chilling loses no run.
 part of plan
 
 // Whether a run is given or refused by the thaws in `times` that come before it.
@@ -100,5 +100,54 @@ proof fn thaw_times_are_run_starts(
     prove every start: Moment { plan.thaws_by(start) == thaws_at(start, plan.history, times) } by {
       same_number_before(plan.run_starts(), times, start)
     }
+  }
+}
+
+// Whether the test is among the waits, if the tube is still good for it and it has a run.
+spec fn is_waiting(assay: Assay, found: [Wait], history: History, schedule: Schedule) -> Bool {
+  run = schedule.next_run(assay.name) else return true
+  if lasts_until(assay.limits, history, history.as_of)
+      and fewest_thaws(history) <= assay.max_thaws {
+    any wait in found { wait.life.limits == assay.limits and wait.until == run.start }
+  } else {
+    true
+  }
+}
+
+// Chilling spares every wait, and a test that could lose its run is one of them.
+proof fn no_run_is_lost(
+  finding: Finding,
+  waiting: [Wait],
+  history: History,
+  chill: Chilling?,
+  schedule: Schedule,
+) {
+  require finding.outlook.is_true_of(finding.assay, history, chill, schedule)
+  require every wait in waiting { wait.life.history == history }
+  require is_waiting(finding.assay, waiting, history, schedule)
+  require if chill is some(window) {
+    every wait in waiting { wait.allows_move(history, window.earliest, :kept(window.to)) }
+  }
+
+  claim finding.keeps_its_run(history)
+
+  :usable(projection) = finding.outlook else return
+  :too_late(run) = projection.booking else return
+  limits = finding.assay.limits
+  prove not lasts_as_planned(finding.assay, history, chill, run.start)
+  prove any wait in waiting { wait.life.limits == limits and wait.until == run.start }
+  window = chill else return
+  prove every moved: Moment {
+    if window.earliest <= moved {
+      not spoils(limits, history, moved, :kept(window.to), run.start)
+    }
+  }
+
+  prove every moved: Moment {
+    if window.earliest <= moved and lasts_until(limits, history, run.start) {
+      lasts_if_moved(limits, history, moved, :kept(window.to), run.start)
+    }
+  } by {
+    prove window.earliest > moved or not spoils(limits, history, moved, :kept(window.to), run.start)
   }
 }
