@@ -1,17 +1,16 @@
-// The library example in README.md, as it's written there.
-import ./lab_file
-import ./plan { Plan }
-import ./rack { Rack }
+// What README.md says that a caller can do, with only the names that a caller sees.
+import stability { Assay, Condition, Hours, Lab, Limit, Limits, Plan, Rack, Run, Schedule, Shift }
+import time
+import zone { Zone }
 import ./samples { moment }
-import ./schedule { Schedule }
 
 fn plan_portion(lab_json: [u8], drawn: Moment) -> Plan {
-  lab = lab_file.parse(lab_json)
+  lab = stability.parse_lab(lab_json)
   var tubes = Rack()
   tubes.collect("A", drawn, lab.assays)
   tubes.move("A", drawn + 10m, :move(:kept(lab.conditions[0])))
   tubes.divide("A", drawn + 30m, "A1")
-  plan.for_tube(tubes.tubes["A1"], Schedule(lab, drawn + 1h))
+  stability.plan_for(tubes.tubes["A1"], Schedule(lab, drawn + 1h))
 }
 
 const example_lab: [u8] = embed "../examples/lab.json"
@@ -21,4 +20,23 @@ test "the README's portion makes a run for each of its tests" {
   expect portion.findings.map(finding => finding.outlook.run()?.id else "none")
     == ["chem-1", "immuno-2", "chem-1"]
   expect portion.chilling?.earliest == moment("2027-01-08T14:00:00+01:00")
+}
+
+test "a lab needn't come from JSON" {
+  drawn = moment("2027-01-04T09:00:00Z")
+  bench = Condition { name: "bench", kind: :ambient }
+  limits = Limits([Limit { condition: bench, lasts: 4h }])
+  shift = Shift { day: 1, opens: time.time_of_day(drawn), closes: time.time_of_day(drawn + 8h) }
+  noon = Run { id: "noon", start: drawn + 3h, tests: ["iron"] }
+  lab = Lab {
+    conditions: [bench],
+    assays: [Frozen.of(Assay { name: "iron", limits, max_thaws: 0 })],
+    hours: Hours { zone: Zone.new_utc(), shifts: [shift], closed: Set() },
+    runs: [noon],
+  }
+
+  var tubes = Rack()
+  tubes.collect("A", drawn, lab.assays)
+  finding = stability.plan_for(tubes.tubes["A"], Schedule(lab, drawn + 1h)).findings[0]
+  expect finding.share?.percent() == "25.0%" and finding.outlook.run() == noon
 }

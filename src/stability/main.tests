@@ -2,13 +2,13 @@
 import random
 import tasks
 import server/scenarios { CommandResult, run_command, start_command, write_file }
-import ./drawn_lab { DrawnLab }
-import ./report_model { expected_report }
-import ./samples { moment }
+import ../drawn_lab { DrawnLab }
+import ../report_model { expected_report }
+import ../samples { moment }
 
-const example_lab: [u8] = embed "../examples/lab.json"
-const example_tubes: [u8] = embed "../examples/tubes.json"
-const example_report: [u8] = embed "../examples/report.txt"
+const example_lab: [u8] = embed "../../examples/lab.json"
+const example_tubes: [u8] = embed "../../examples/tubes.json"
+const example_report: [u8] = embed "../../examples/report.txt"
 const at_noon = "lab tubes --at 2027-01-08T12:00:00+01:00"
 
 fn with_examples(scene: fn()) {
@@ -138,9 +138,9 @@ fn damaged(source: [u8], position: u16, new_byte: u8?) -> List<u8> {
 
 fn report_size(lab_source: [u8], tube_source: [u8]) -> Int {
   now = moment("2027-01-08T12:00:00+01:00")
-  lab = lab_file.parse(lab_source) catch _ { return 0 }
-  rack = tube_file.parse(tube_source, lab, now) catch _ { return 0 }
-  report.write(rack, Schedule(lab, now)).size
+  lab = stability.parse_lab(lab_source) catch _ { return 0 }
+  rack = stability.parse_tubes(tube_source, lab, now) catch _ { return 0 }
+  stability.write_report(rack, Schedule(lab, now)).size
 }
 
 test "a damaged file is refused or reported on, with no panic or hang" (

@@ -3,12 +3,9 @@
 // Reads the two files, and prints the library's plan for each tube.
 import cli
 import io
+import stability { Schedule }
 import system
 import time
-import ./lab_file
-import ./report
-import ./schedule { Schedule }
-import ./tube_file
 
 // Says how much of each tube's life is used, which run can take it, and when to chill it.
 data Options {
@@ -30,15 +27,15 @@ fn run(options: Options) {
   now = options.at?.moment() else Clock.now().round_up(1s)
   lab_source = read_file(options.lab)
   tube_source = read_file(options.tubes)
-  lab = lab_file.parse(lab_source) catch e {
-    fail Failure.invalid("in the lab file, {lab_file.describe(e)}")
+  lab = stability.parse_lab(lab_source) catch e {
+    fail Failure.invalid("in the lab file, {stability.describe(e)}")
   }
 
-  rack = tube_file.parse(tube_source, lab, now) catch e {
-    fail Failure.invalid("in the tubes file, {lab_file.describe(e)}")
+  rack = stability.parse_tubes(tube_source, lab, now) catch e {
+    fail Failure.invalid("in the tubes file, {stability.describe(e)}")
   }
 
-  text = report.write(rack, Schedule(lab, now)) catch _ { panic("no event is later than now") }
+  text = stability.write_report(rack, Schedule(lab, now)) catch _ { panic("no event is later than now") }
   io.with_stdout(printer => printer(text)) catch e {
     fail Failure.write_failed("the output is incomplete: {e.text()}")
   }
