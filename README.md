@@ -9,8 +9,8 @@ conditions add up exactly, and the tube expires when they pass 100%.
 
 ## The command
 
-    stet build
-    tmp/main examples/lab.json examples/tubes.json --at 2027-01-08T12:00:00+01:00
+    stet build src/stability/main.stet
+    tmp/stability examples/lab.json examples/tubes.json --at 2027-01-08T12:00:00+01:00
 
 That prints [examples/report.txt](examples/report.txt), which has this in it:
 
@@ -50,20 +50,18 @@ events on 100,000 tubes take about 5 seconds and 500 MB.
 
 ## The library
 
-Only src/main.stet touches files or the clock. From another module in src/:
+[stability.stet](stability.stet) lists all that it offers, and none of that touches files or the
+clock. In your own project, run `stet add DIR lab/stability`, where DIR is this folder. Then:
 
-    import ./lab_file
-    import ./plan { Plan }
-    import ./rack { Rack }
-    import ./schedule { Schedule }
+    import lab/stability { Plan, Rack, Schedule }
 
     fn plan_portion(lab_json: [u8], drawn: Moment) -> Plan {
-      lab = lab_file.parse(lab_json)
+      lab = stability.parse_lab(lab_json)
       var tubes = Rack()
       tubes.collect("A", drawn, lab.assays)
       tubes.move("A", drawn + 10m, :move(:kept(lab.conditions[0])))
       tubes.divide("A", drawn + 30m, "A1")
-      plan.for_tube(tubes.tubes["A1"], Schedule(lab, drawn + 1h))
+      stability.plan_for(tubes.tubes["A1"], Schedule(lab, drawn + 1h))
     }
 
 A `Plan` has the tube's `history`, any `chilling`, and `findings`, with a share and an outlook for

@@ -1,5 +1,6 @@
 // What a tube has been through: its time in each place, and its thaws.
 
+import error { Sentence }
 import ./conditions { Condition, Place }
 
 // All the time that a tube has spent in one place.
@@ -21,7 +22,7 @@ pub type History {
   // A thaw is presumed only while its gap lasts, so it can't stand in for a later one.
   claim if @is_presumed_thawed { @place is :unrecorded }
 
-pub table Contradiction | message: Literal {
+pub table Contradiction | message: Sentence {
   out_of_order          | "this is earlier than the tube's last record"
   freeze_not_frozen     | "a freeze has to go to a frozen condition"
   thaw_to_frozen        | "a thaw can't go to a frozen condition"
@@ -43,7 +44,7 @@ pub spec fn History.micros_in(self, place: Place) -> Int {
 }
 
 // Returns the history at a later time, with the tube left where it is.
-pub fn History.until(self, at: Moment) -> History {
+pub fn History.until(self, at: Moment) -> History fails Contradiction {
   claim fails == (at < @as_of)
   claim if succeeds {
     result.as_of == at
@@ -87,7 +88,7 @@ pub spec fn History.continues(self, was: History, at: Moment, to: Place) -> Bool
 
 // Returns the history after a move. Going from frozen to anything else is a thaw, whatever the
 // record calls it.
-pub fn History.moved(self, at: Moment, to: Place) -> History {
+pub fn History.moved(self, at: Moment, to: Place) -> History fails Contradiction {
   claim fails == (at < @as_of)
   claim if succeeds {
     result.continues(self, at, to) and result.exposures == @until(at).exposures
@@ -116,7 +117,7 @@ pub fn History.moved(self, at: Moment, to: Place) -> History {
 }
 
 // A move that's recorded as a freeze.
-pub fn History.frozen(self, at: Moment, to: Condition) -> History {
+pub fn History.frozen(self, at: Moment, to: Condition) -> History fails Contradiction {
   claim succeeds == (at >= @as_of and to.kind is :frozen)
   claim if succeeds {
     result.continues(self, at, :kept(to)) and result.thaws == @thaws
@@ -127,7 +128,7 @@ pub fn History.frozen(self, at: Moment, to: Condition) -> History {
 }
 
 // A move that's recorded as a thaw. After a gap, it shows that the tube had been frozen.
-pub fn History.thawed(self, at: Moment, to: Condition) -> History {
+pub fn History.thawed(self, at: Moment, to: Condition) -> History fails Contradiction {
   claim succeeds
     == (at >= @as_of and to.kind is not :frozen and (@place.is_frozen() or @place is :unrecorded))
   claim if succeeds { result.continues(self, at, :kept(to)) }
@@ -147,7 +148,7 @@ pub fn History.thawed(self, at: Moment, to: Condition) -> History {
 
 // Returns the history that a tube and its portion both have after a division. Only a thawed tube
 // can be divided, so a thaw that's recorded later isn't one that was presumed before.
-pub fn History.divided(self, at: Moment) -> History {
+pub fn History.divided(self, at: Moment) -> History fails Contradiction {
   claim fails == (at < @as_of)
   claim if succeeds {
     result.continues(self, at, @place) and result.exposures == @until(at).exposures

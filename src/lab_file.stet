@@ -74,7 +74,7 @@ fn read_assay(member: json.Member, conditions: [Condition]) -> Assay {
 
   Assay {
     name: name_of(member),
-    limits: Limits(listed) catch e { fail node.at("limits").error("{e.message}") },
+    limits: Limits(listed) catch e { fail node.at("limits").error(e.message) },
     max_thaws: node.at("max_thaws").decode<Size>(),
   }
 }

@@ -5,6 +5,7 @@
 // costs a whole number of them.
 
 import big { Integer }
+import error { Sentence }
 import ./conditions { Condition, Place }
 import ./history { Exposure, History }
 
@@ -24,12 +25,12 @@ pub type Limits {
     rate.units.value() * rate.limit.lasts.micros() == @whole.value()
   }
 
-pub table BadLimits | message: Literal {
+pub table BadLimits | message: Sentence {
   empty             | "needs a limit for at least one condition"
   repeated          | "has two limits for one condition"
 }
 
-pub fn Limits.new(limits: [Limit]) -> Limits {
+pub fn Limits.new(limits: [Limit]) -> Limits fails BadLimits {
   claim if succeeds { result.listed() == limits }
 
   // No limit is hidden by another for the same condition, and no sound list is refused.

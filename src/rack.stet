@@ -1,7 +1,8 @@
 // The lab's tubes, and the events that change them.
 
+import error { Sentence }
 import ./conditions { Condition, Name, Place }
-import ./history { History }
+import ./history { Contradiction, History }
 import ./lab { Assay }
 
 pub data Tube {
@@ -54,7 +55,7 @@ pub spec fn Move.adds_thaw_to(self, was: History) -> Bool {
   self is :thaw(_) and not was.is_presumed_thawed
 }
 
-pub table Refusal | message: Literal {
+pub table Refusal | message: Sentence {
   id_in_use       | "another tube has this id"
   unknown_tube    | "no tube with this id has been collected or divided off by then"
   discarded       | "the tube has been discarded"
@@ -68,7 +69,8 @@ pub spec fn Rack.takes_record(self, id: Name, at: Moment) -> Bool {
   @tubes.get(id) is some(tube) and not tube.is_discarded and at >= tube.history.as_of
 }
 
-pub fn Rack.collect(edit self, id: Name, at: Moment, take assays: List<Frozen<Assay>>) {
+pub fn Rack.collect(edit self, id: Name, at: Moment, take assays: List<Frozen<Assay>>)
+    fails Refusal {
   // A tube's history can't be wiped by collecting it again.
   claim fails == (old @tubes).has(id)
   claim if fails { identical(self, old self) }
@@ -87,7 +89,7 @@ pub fn Rack.collect(edit self, id: Name, at: Moment, take assays: List<Frozen<As
   @tubes[id] = Tube { id, parent: none, assays, history: History(at) }
 }
 
-pub fn Rack.move(edit self, id: Name, at: Moment, move: Move) {
+pub fn Rack.move(edit self, id: Name, at: Moment, move: Move) fails Contradiction | Refusal {
   claim succeeds
     == ((old self).takes_record(id, at) and move.is_possible_from((old @tubes)[id].history.place))
 
@@ -138,7 +140,7 @@ pub fn Rack.divide(
   at: Moment,
   portion: Name,
   take assays: List<Frozen<Assay>>? = none,
-) {
+) fails Contradiction | Refusal {
   claim if succeeds {
     inherited = (old @tubes)[parent].history.divided(at)
     @tubes[portion].history == inherited and @tubes[parent].history == inherited
@@ -182,7 +184,7 @@ pub fn Rack.divide(
 }
 
 // Records that a tube was used up or thrown away.
-pub fn Rack.discard(edit self, id: Name, at: Moment) {
+pub fn Rack.discard(edit self, id: Name, at: Moment) fails Contradiction | Refusal {
   claim succeeds == (old self).takes_record(id, at)
   claim if fails { identical(self, old self) }
   claim if succeeds {

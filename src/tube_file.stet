@@ -41,8 +41,8 @@ pub fn parse(source: [u8], lab: Lab, now: Moment) -> Rack {
   for (at, node) in events {
     apply(edit rack, at, node, lab) catch e {
       match e {
-        Refusal(refusal) => fail node.error("{refusal.message}")
-        Contradiction(contradiction) => fail node.error("{contradiction.message}")
+        Refusal(refusal) => fail node.error(refusal.message)
+        Contradiction(contradiction) => fail node.error(contradiction.message)
         json.Error(mistake) => fail mistake
       }
     }

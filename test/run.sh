@@ -1,6 +1,10 @@
 #!/bin/sh
-# Runs the built program, $PROGRAM, on a very large day. It starts in an empty folder.
+# Runs the built program, $PROGRAM, on a very large day.
 set -eu
+
+folder=$(mktemp -d)
+trap 'rm -rf "$folder"' EXIT
+cd "$folder"
 
 cat > lab.json <<'END'
 {

@@ -35,7 +35,10 @@ fn run(options: Options) {
     fail Failure.invalid("in the tubes file, {stability.describe(e)}")
   }
 
-  text = stability.write_report(rack, Schedule(lab, now)) catch _ { panic("no event is later than now") }
+  text = stability.write_report(rack, Schedule(lab, now)) catch _ {
+    panic("no event is later than now")
+  }
+
   io.with_stdout(printer => printer(text)) catch e {
     fail Failure.write_failed("the output is incomplete: {e.text()}")
   }
