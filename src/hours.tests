@@ -83,3 +83,52 @@ test "agrees with marking each open hour of a fortnight" (
 
   expect hours.last_open(monday(1h * earliest), monday(1h * latest)) == expected
 }
+
+// A zone, and the start of the day in UTC on which its clocks make that change.
+table OddChange      | zone_name: Str        | day: Str {
+  skips_midnight     | "America/Sao_Paulo"   | "2018-11-04T00:00:00Z"
+  repeats_midnight   | "America/Havana"      | "2018-11-04T00:00:00Z"
+  back_over_midnight | "America/St_Johns"    | "2010-11-07T00:00:00Z"
+  skips_half_an_hour | "Australia/Lord_Howe" | "2018-10-06T00:00:00Z"
+  skips_a_date       | "Pacific/Apia"        | "2011-12-30T00:00:00Z"
+}
+
+type NearbyDay = Int where -1 <= it <= 1
+
+// From 22:00 to 03:00, counted from midnight.
+type QuarterHour = Int where -8 <= it <= 12
+
+// Finds when the clocks first show a time or a later one, by reading them every minute.
+fn watch_for(wall: Moment, clocks: Zone) -> Moment {
+  var at = wall - 15h
+  loop {
+    if moment(clocks.format("%FT%TZ", at)) >= wall { return at }
+    at += 1m
+  }
+}
+
+test "agrees with watching the clocks, where they change in odd ways" (
+  change: OddChange,
+  days_after: NearbyDay,
+  opens: QuarterHour,
+  closes: QuarterHour,
+) {
+  clocks = tzdata.load(change.zone_name) else panic("no such zone")
+  midnight = moment(change.day) + 24h * days_after
+  start = midnight + 15m * opens
+  end = midnight + 15m * closes + (if closes > opens { 0h } else { 24h })
+  only = Shift {
+    day: time.date(start).weekday(),
+    opens: time.time_of_day(start),
+    closes: time.time_of_day(end),
+  }
+
+  hours = Hours { zone: clocks, shifts: [only], closed: Set() }
+  opened = watch_for(start, clocks)
+  closed = watch_for(end, clocks)
+  for step in -4..110 {
+    at = opened + 15m * step
+    expect hours.last_open(opened - 24h, at)
+      == if at < opened { none } else { some(min(at, closed)) }
+  }
+}
