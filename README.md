@@ -21,8 +21,8 @@ That prints [examples/report.txt](examples/report.txt), which has this in it:
         runs out Sat 2027-01-09 10:00:15 CET if chilled, or Fri 2027-01-08 13:24:38 CET if not
 
 Without `--at`, the report is as of now. The exit code is 0 for a report, whatever it says, 1 for a
-mistake in a file, 2 for a wrong option or an unreadable file, and 3 if output was lost. A million
-events on 100,000 tubes take about 5 seconds and 500 MB.
+mistake in a file, 2 for a wrong option or an unreadable file, and 3 if output was lost. A closed
+pipe ends it quietly with 141. A million events on 100,000 tubes take about 5 seconds and 500 MB.
 
 **The lab file** ([example](examples/lab.json)) has:
 
@@ -95,19 +95,20 @@ stop at a `Plan`.
 - An assigned tube is within its thaw limit. A frozen one counts a thaw for that run, and one for
   each earlier time at which the plan assigns it to any.
 - Any reason that's given for having no run is true. If there's no such reason, the tube gets the
-  test's next run, which is the soonest that finds the bench open.
+  test's next run, which is the soonest that finds the bench open. Both rely on the bench never being
+  taken for closed when it's open, which is only tested.
 - A chilling window is for one of the lab's chilled conditions, hasn't passed, has a whole second in
   it, and is never given to a frozen tube.
 - Chilling never costs a test a run that the tube would have lasted until as it is.
-- A chilling deadline and the start of an assigned run are within a shift, on a date that isn't
-  closed. Turning a shift's local times into moments is only tested, and so is that no opening is
-  overlooked.
+- A chilling deadline and the start of an assigned run are within a shift that didn't open on a
+  closed date. A night shift may still run into one. Turning a shift's local times into moments is
+  only tested.
 
 ## What's only tested
 
-- That chilling is advised when it helps, and saves as many tests as it can, with the best
-  condition and the latest deadline. Plans are compared with a model that has two chilled and two
-  frozen conditions, and tries every second.
+- That chilling is advised when it helps, and saves as many tests as it can, with the best condition
+  and the latest deadline. Plans are compared with a model that has two chilled and two frozen
+  conditions, and tries every second.
 - That the rules for thaws, taken together, never count fewer than a tube's records show. Racks are
   compared with a model on drawn records, with gaps and divisions inside them.
 - Finding every opening of the bench, with holidays, night shifts and clock changes.
@@ -119,4 +120,5 @@ stop at a `Plan`.
 
 A library caller's `Limit` has to be positive, its `Hours` need a shift, a name can't be blank or have
 control characters, and a move that's projected with a `Life` can't be in the past. Breaking one of
-those panics. The command refuses such a file instead.
+those panics. The command refuses such a file instead. A `Chilling`, an `Exposure` or a `Share` that
+you build yourself is checked in the same way.
