@@ -7,12 +7,27 @@
   The time counts at the worst condition, so the thaw count takes the worst case too.
 - **Is a `thaw` that ends such a gap another one?** It's the same one, unless the tube was divided in
   the gap. Only a thawed tube can be divided, so then it froze again, and the `thaw` is a second.
+  The stricter choice is always two, since it may have thawed and frozen again unseen.
 - **What if a test has no limit for a condition?** Then the lab hasn't validated it, and any time in
   that condition rules the test out. "The worst listed condition" is the test's shortest limit.
+  So **a test that lists only the freezer counts unrecorded time at the freezer's rate**, and a tube
+  that was lost for a day still gets its run. The alternative is that a gap rules such a test out.
 - **What do bench hours restrict?** Starting a run, and chilling a tube. Life is used at all hours,
   and recorded events may have any time.
+- **Is a closed date closed from midnight?** No. A night shift from the day before runs to its end,
+  and takes runs. The alternative is to cut it off at midnight.
 - **What if chilling helps one of a tube's tests and harms another?** A test that would make its run
   without chilling is never given up. The chilling waits until it's safe for that test.
+  But a test with no run within reach isn't protected, so chilling may shorten or end its life, and
+  the report shows both expiries. The alternative is to withhold that advice.
+- **Must a tube with no run be chilled?** Here chilling is advised only when it gets the tube to a run
+  that it would miss, so such a tube runs out on the bench. It could be chilled by closing time instead.
+- **Does a frozen tube go back to the freezer between runs?** Here it does, even for five minutes. It
+  needs a thaw for each start time, and earlier runs get the thaws first, so a later test may be
+  refused. The alternative is to thaw it once, and count the wait on the bench or in the fridge.
+- **Do new limits apply to tubes already collected?** The command reads both files afresh, so they
+  do. But a tube in a library caller's `Rack` keeps the limits that it was given, even if it's planned
+  with a stricter `Lab`. The alternative is to look them up by name in that `Lab`.
 
 ## Rules that must always hold
 1. No tube is assigned to a run that starts after it expires, or that takes it past its thaw limit.
@@ -29,15 +44,11 @@
 - Only a run's start matters. Runs have no capacity, and running, thawing and moving take no time.
 - Each test is offered its earliest run in bench hours. Of runs that start together, it's the first
   listed.
-- A frozen tube needs a thaw for each start time that it's assigned to, and is taken to go back to
-  the freezer between them. Earlier runs get the thaws first.
-- Chilling is advised only when it gets the tube to a run that it would miss. It may shorten the life
-  of a test that has no run within reach, and the report shows both expiries.
 - Freezing and warming are never advised, and nor is moving a frozen tube.
 - Of several chilled conditions, the one advised saves the most tests, and then has the latest deadline.
   Of those that tie, it's the first listed.
-- A parent stays in use, with its own tests, until it's discarded. A portion that lists no tests has
-  its parent's.
+- A parent stays in use, with its own tests, until it's discarded. A portion with no `tests` field has
+  its parent's, and one with an empty list has none.
 - Events apply in order of time, and ties in the file's order.
 - One mistake refuses the whole file. That includes an unknown field, an event later than the report,
   an id that's used again, dividing a frozen tube, and a `thaw` of a tube known not to be frozen.
