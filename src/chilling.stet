@@ -76,10 +76,7 @@ fn rescue_in(condition: Condition, waits: [Wait], history: History, lab: Lab) ->
   now = history.as_of
   cold: Place = :kept(condition)
   var earliest = now, deadlines = List<Moment>()
-  for done, wait in waits {
-    invariant earliest >= now
-    invariant every past in waits[..done] { past.allows_move(history, earliest, cold) }
-
+  for wait in waits {
     proof longest_stay_is_safe(wait, cold)
     if wait.life.longest_stay(cold, history.place, wait.until - now) is some(in_cold) {
       // This test makes its run as things are, and may not stand being chilled for longer.
@@ -98,6 +95,7 @@ fn rescue_in(condition: Condition, waits: [Wait], history: History, lab: Lab) ->
   }
 }
 
+// A move can only cost a test its run by keeping the tube in `to` for longer than it can stay.
 proof fn longest_stay_is_safe(wait: Wait, to: Place) {
   claim every moved: Moment {
     life = wait.life

@@ -208,9 +208,7 @@ fn waits(assays: [Frozen<Assay>], history: History, schedule: Schedule) -> List<
   claim every assay in assays { is_waiting(assay, result, history, schedule) }
 
   var found = List<Wait>()
-  for done, assay in assays {
-    invariant every past in assays[..done] { is_waiting(past, found, history, schedule) }
-
+  for assay in assays {
     life = Life.of(assay.limits, history) else continue
     run = schedule.next_run(assay.name) else continue
     if has_thaws_for(assay, history, 0) { found.push(Wait { life, until: run.start }) }

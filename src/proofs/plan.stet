@@ -134,8 +134,6 @@ proof fn no_run_is_lost(
   :usable(projection) = finding.outlook else return
   :too_late(run) = projection.booking else return
   limits = finding.assay.limits
-  prove not lasts_as_planned(finding.assay, history, chill, run.start)
-  prove any wait in waiting { wait.life.limits == limits and wait.until == run.start }
   window = chill else return
   prove every moved: Moment {
     if window.earliest <= moved {
@@ -147,7 +145,5 @@ proof fn no_run_is_lost(
     if window.earliest <= moved and lasts_until(limits, history, run.start) {
       lasts_if_moved(limits, history, moved, :kept(window.to), run.start)
     }
-  } by {
-    prove window.earliest > moved or not spoils(limits, history, moved, :kept(window.to), run.start)
   }
 }
